@@ -1,0 +1,110 @@
+// What has happened on the walk: what was noticed, what was decided, and how the lane has grown.
+import ./matters { Choice, Matter, village_stops }
+
+// How a matter stood when the story had got as far as some stop.
+pub type Standing = untouched | put_off | settled(Choice)
+
+pub type Walk {
+  pub readonly noticed: Set<Matter>,
+  pub readonly decisions: Map<Matter, Choice>,
+  // Each bend brings one matter round again.
+  pub readonly bends: List<Matter>,
+  pub readonly position: Int,
+}
+  claim 0 <= @position <= village_stops + @bends.size
+  claim every matter in @bends { @noticed.has(matter) }
+  claim every matter, choice in @decisions { choice.matter == matter and @noticed.has(matter) }
+  // Whatever the walker is avoiding is never behind them, so nobody gets home with it unresolved.
+  claim every matter: Matter {
+    if @noticed.has(matter) and not @decisions.has(matter) {
+      @position <= latest_stop(@bends, matter)
+    }
+  }
+
+fn latest_stop(bends: [Matter], matter: Matter) -> Int {
+  bend = bends.find_last_where(other => other == matter) else return matter.place
+  village_stops + bend
+}
+
+// The walker gets off the bus already avoiding one thing, which the opening sentence admits.
+pub fn Walk.new() -> Walk {
+  Walk { noticed: Set.of([Matter.message]), decisions: Map(), bends: [], position: 0 }
+}
+
+pub fn Walk.home(self) -> Int { village_stops + @bends.size }
+
+pub fn Walk.is_home(self) -> Bool {
+  claim if result {
+    every matter in @noticed { @decisions.has(matter) }
+  }
+
+  @position == @home()
+}
+
+// Where a matter is waiting, or where it was settled: at its last bend, or else at its own place.
+pub fn Walk.stop_of(self, matter: Matter) -> Int { latest_stop(@bends, matter) }
+
+pub fn Walk.is_avoiding(self, matter: Matter) -> Bool {
+  @noticed.has(matter) and not @decisions.has(matter)
+}
+
+// The matters that the walker would hurry past on the way to this stop.
+pub fn Walk.in_the_way(self, stop: Int) -> List<Matter> {
+  Matter.all.filter(matter => @is_avoiding(matter) and @stop_of(matter) < stop)
+}
+
+// Nothing that happens further along the lane shows here, and nor does merely noticing something.
+pub fn Walk.standing(self, matter: Matter, stop: Int) -> Standing {
+  if @decisions.get(matter) is some(choice) and @stop_of(matter) <= stop { return :settled(choice) }
+  if @bends.has(matter) and matter.place <= stop { :put_off } else { :untouched }
+}
+
+// New bends go just before home. So a walker who makes for home and hurries past something ends up
+// at the first new bend, where home used to be.
+pub fn Walk.go(edit self, stop: Int) {
+  require 0 <= stop <= @home()
+  spec before = old self
+  claim @position == stop
+  claim identical(@noticed, old @noticed) and identical(@decisions, old @decisions)
+
+  // No bend is ever lost, and each new one is for a matter that was noticed and left unresolved.
+  claim @bends.size >= before.bends.size and @bends[..before.bends.size] == before.bends
+  claim every matter in @bends[before.bends.size..] {
+    before.noticed.has(matter) and not before.decisions.has(matter)
+  }
+
+  // Each such matter gets exactly one bend if it's hurried past, and otherwise none.
+  claim every matter: Matter {
+    @bends.count(other => other == matter) - before.bends.count(other => other == matter)
+      == (if before.is_avoiding(matter) and before.stop_of(matter) < stop { 1 } else { 0 })
+  }
+
+  passed = @in_the_way(stop)
+  @bends.extend(passed)
+  @position = stop
+}
+
+// The walker has to be at a matter's stop, or short of it, to notice it.
+pub fn Walk.notice(edit self, matter: Matter) {
+  require @position <= @stop_of(matter)
+  claim every other: Matter {
+    @noticed.has(other) == (other == matter or (old @noticed).has(other))
+  }
+
+  claim identical(self, Walk { ..old self, noticed: @noticed })
+
+  @noticed.add(matter)
+}
+
+// A second decision about a matter takes the place of the first.
+pub fn Walk.decide(edit self, choice: Choice) {
+  require @noticed.has(choice.matter)
+  claim @decisions.get(choice.matter) == choice
+  claim every other: Matter {
+    other == choice.matter or @decisions.get(other) == (old @decisions).get(other)
+  }
+
+  claim identical(self, Walk { ..old self, decisions: @decisions })
+
+  @decisions[choice.matter] = choice
+}
