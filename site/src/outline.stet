@@ -1,0 +1,136 @@
+// Which passage lies inside which, and where on the lane each one happens.
+import ./matters { Matter, village_stops }
+import ./walk { Walk }
+
+// The hill is all of the bends together.
+pub type Setting = bus_stop | gate | bridge | allotments | stile | village | hill | home
+
+pub table Topic | parent: Topic? | setting: Setting {
+  tale          | none           | :home
+
+  bus           | :tale          | :bus_stop
+  driver        | :bus           | :bus_stop
+  shelter       | :bus           | :bus_stop
+  nest          | :shelter       | :bus_stop
+  bag           | :bus           | :bus_stop
+
+  lane          | :tale          | :village
+  gate          | :lane          | :gate
+  hinge         | :gate          | :gate
+  neighbor      | :gate          | :gate
+  letter        | :neighbor      | :gate
+  bridge        | :lane          | :bridge
+  river         | :bridge        | :bridge
+  heron         | :river         | :bridge
+  dog           | :bridge        | :bridge
+  vigil         | :dog           | :bridge
+  allotments    | :lane          | :allotments
+  scarecrow     | :allotments    | :allotments
+  plot          | :allotments    | :allotments
+  card          | :plot          | :allotments
+
+  stile         | :tale          | :stile
+  valley        | :stile         | :stile
+  quarrel       | :stile         | :stile
+  phone         | :stile         | :stile
+
+  hill          | :tale          | :hill
+
+  home          | :tale          | :home
+  door          | :home          | :home
+  kitchen       | :home          | :home
+  clock         | :kitchen       | :home
+  window        | :home          | :home
+}
+
+// Bends are counted from zero, in the order that they appeared.
+pub type Passage = topic(Topic) | bend(Size)
+
+pub fn Passage.parent(self) -> Passage? {
+  match self {
+    :topic(topic) => :topic(try topic.parent)
+    :bend(_) => :topic(:hill)
+  }
+}
+
+// The passage and those that it lies inside, outermost first, leaving out the whole tale.
+pub fn Passage.path(self) -> List<Passage> {
+  parent = @parent() else return []
+  parent.path() + [self]
+}
+
+// The hill and its bends aren't in the story until the lane has grown them.
+pub fn Passage.exists(self, walk: Walk) -> Bool {
+  match self {
+    :topic(:hill) => not walk.bends.is_empty()
+    :topic(_) => true
+    :bend(number) => number < walk.bends.size
+  }
+}
+
+// A passage is told from what's known at its last stop.
+pub fn Passage.last_stop(self, walk: Walk) -> Int {
+  match self {
+    :bend(number) => village_stops + number
+    :topic(topic) => match topic.setting {
+      :bus_stop => 0
+      :gate => 1
+      :bridge => 2
+      :allotments | :village => 3
+      :stile => 4
+      :hill => walk.home() - 1
+      :home => walk.home()
+    }
+  }
+}
+
+pub fn Passage.first_stop(self, walk: Walk) -> Int {
+  match self {
+    :topic(:tale) => 0
+    :topic(:lane) => 1
+    :topic(:hill) => village_stops
+    else => @last_stop(walk)
+  }
+}
+
+pub proof fn a_passage_ends_within_its_parent(passage: Passage, parent: Passage, walk: Walk) {
+  require passage.exists(walk) and passage.parent() == parent
+  claim parent.exists(walk) and passage.last_stop(walk) <= parent.last_stop(walk)
+}
+
+// The matter that the walker can no longer overlook once this passage has been read.
+pub table notices(passage: Passage) -> Matter? {
+  :topic(:neighbor) => :neighbor
+  :topic(:dog)      => :dog
+  :topic(:plot)     => :garden
+  else              => none
+}
+
+// The passage in which a matter first comes to a decision.
+pub table crux(matter: Matter) -> Topic {
+  :neighbor => :letter
+  :dog      => :vigil
+  :garden   => :card
+  :message  => :phone
+}
+
+// The one passage where a matter can be decided now, which moves on whenever it's hurried past.
+pub fn crossroads(matter: Matter, walk: Walk) -> Passage {
+  stop = walk.stop_of(matter)
+  if stop < village_stops { :topic(crux(matter)) } else { :bend(stop - village_stops) }
+}
+
+// The passage that introduces a stop.
+pub fn passage_at(stop: Int, walk: Walk) -> Passage {
+  require 0 <= stop <= walk.home()
+  claim result.exists(walk) and result.first_stop(walk) == stop
+
+  match stop {
+    0 => :topic(:bus)
+    1 => :topic(:gate)
+    2 => :topic(:bridge)
+    3 => :topic(:allotments)
+    4 => :topic(:stile)
+    else => if stop == walk.home() { :topic(:home) } else { :bend(stop - village_stops) }
+  }
+}
