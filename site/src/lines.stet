@@ -14,8 +14,9 @@ pub type Fact =
 
 pub data Line { facts: List<Fact>, text: Text }
 
-// A name in square brackets, as in "I passed [gate].", stands for that passage's summary.
-pub data Script { summary: List<Line>, details: List<Line> }
+// All that a passage could say. In its details, a name in square brackets, as in "First I [gate].",
+// stands for that passage's summary. The outcome is what came of a decision.
+pub data Script { summary: List<Line>, details: List<Line>, outcome: List<Line> = [] }
 
 pub fn always(text: Str) -> Line { Line { facts: [], text } }
 
