@@ -1,7 +1,7 @@
 // The story is written as lines, each of which lists the facts that it takes to be so. A line is
 // only told where its facts hold, which is what keeps summaries and details in agreement.
 import ./matters { Choice, Matter, village_stops }
-import ./walk { Walk }
+import ./walk { Known, Walk }
 
 pub type Fact =
   | did(Choice)
@@ -31,29 +31,28 @@ pub fn only_when(fact: Fact, lines: [Line]) -> List<Line> {
   lines.map(line => Line { facts: line.facts + [fact], text: line.text })
 }
 
-pub fn holds(fact: Fact, walk: Walk, stop: Int) -> Bool {
+pub fn holds(fact: Fact, known: Known) -> Bool {
   match fact {
-    :did(choice) => walk.standing(choice.matter, stop) == :settled(choice)
-    :did_not(choice) => walk.standing(choice.matter, stop) != :settled(choice)
-    :undecided(matter) => walk.standing(matter, stop) is not :settled(_)
-    :untouched(matter) => walk.standing(matter, stop) == :untouched
-    :put_off(matter) => walk.standing(matter, stop) == :put_off
-    :astray => Matter.all.any(matter => walk.standing(matter, stop) == :put_off)
-    :on_course => Matter.all.all(matter => walk.standing(matter, stop) != :put_off)
+    :did(choice) => known.about(choice.matter) == :settled(choice)
+    :did_not(choice) => known.about(choice.matter) != :settled(choice)
+    :undecided(matter) => known.about(matter) is not :settled(_)
+    :untouched(matter) => known.about(matter) == :untouched
+    :put_off(matter) => known.about(matter) == :put_off
+    :astray => Matter.all.any(matter => known.about(matter) == :put_off)
+    :on_course => Matter.all.all(matter => known.about(matter) != :put_off)
   }
 }
 
-// The lines that are true of the walk when the story has got as far as this stop.
-pub fn true_lines(lines: [Line], walk: Walk, stop: Int) -> List<Line> {
+pub fn true_lines(lines: [Line], known: Known) -> List<Line> {
   claim every line in result {
-    every fact in line.facts { holds(fact, walk, stop) }
+    every fact in line.facts { holds(fact, known) }
   }
 
   claim every line in lines {
-    if line.facts.all(fact => holds(fact, walk, stop)) { result.has(line) }
+    if line.facts.all(fact => holds(fact, known)) { result.has(line) }
   }
 
-  lines.filter(line => line.facts.all(fact => holds(fact, walk, stop)))
+  lines.filter(line => line.facts.all(fact => holds(fact, known)))
 }
 
 // Whether a summary's fact denies something that a detail says has happened.
@@ -74,7 +73,7 @@ pub proof fn nothing_is_denied_later(walk: Walk, earlier: Int, later: Int) {
   require earlier <= later
   claim every summary: Fact {
     every detail: Fact {
-      if holds(summary, walk, later) and holds(detail, walk, earlier) {
+      if holds(summary, walk.known_at(later)) and holds(detail, walk.known_at(earlier)) {
         not denies(summary, detail)
       }
     }

@@ -9,7 +9,7 @@ const about_the_dog: List<Line> = [
 ]
 
 fn told(walk: Walk, stop: Int) -> Text {
-  true_lines(about_the_dog, walk, stop).map(line => line.text).join(" ")
+  true_lines(about_the_dog, walk.known_at(stop)).map(line => line.text).join(" ")
 }
 
 test "each stop tells only the lines that are true there" {

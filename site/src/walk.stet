@@ -4,6 +4,18 @@ import ./matters { Choice, Matter, village_stops }
 // How a matter stood when the story had got as far as some stop.
 pub type Standing = untouched | put_off | settled(Choice)
 
+// All that a passage is allowed to know.
+pub data Known { neighbor: Standing, dog: Standing, garden: Standing, message: Standing }
+
+pub fn Known.about(self, matter: Matter) -> Standing {
+  match matter {
+    :neighbor => @neighbor
+    :dog => @dog
+    :garden => @garden
+    :message => @message
+  }
+}
+
 pub type Walk {
   pub readonly noticed: Set<Matter>,
   pub readonly decisions: Map<Matter, Choice>,
@@ -57,6 +69,17 @@ pub fn Walk.in_the_way(self, stop: Int) -> List<Matter> {
 pub fn Walk.standing(self, matter: Matter, stop: Int) -> Standing {
   if @decisions.get(matter) is some(choice) and @stop_of(matter) <= stop { return :settled(choice) }
   if @bends.has(matter) and matter.place <= stop { :put_off } else { :untouched }
+}
+
+pub fn Walk.known_at(self, stop: Int) -> Known {
+  claim every matter: Matter { result.about(matter) == @standing(matter, stop) }
+
+  Known {
+    neighbor: @standing(:neighbor, stop),
+    dog: @standing(:dog, stop),
+    garden: @standing(:garden, stop),
+    message: @standing(:message, stop),
+  }
 }
 
 // New bends go just before home. So a walker who makes for home and hurries past something ends up
