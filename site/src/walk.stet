@@ -102,6 +102,13 @@ pub fn Walk.go(edit self, stop: Int) {
       == (if before.is_avoiding(matter) and before.stop_of(matter) < stop { 1 } else { 0 })
   }
 
+  // Hurrying past a matter changes nothing that's told before the place where it was waiting.
+  claim every matter: Matter {
+    every earlier in 0..before.stop_of(matter) {
+      @standing(matter, earlier) == before.standing(matter, earlier)
+    }
+  }
+
   passed = @in_the_way(stop)
   @bends.extend(passed)
   @position = stop
@@ -109,7 +116,7 @@ pub fn Walk.go(edit self, stop: Int) {
 
 // The walker has to be at a matter's stop, or short of it, to notice it.
 pub fn Walk.notice(edit self, matter: Matter) {
-  require @position <= @stop_of(matter)
+  proved require @position <= @stop_of(matter)
   claim every other: Matter {
     @noticed.has(other) == (other == matter or (old @noticed).has(other))
   }

@@ -1,0 +1,92 @@
+// The reader's side of the walk: which passages are open, and how opening them moves the walker.
+// A request that no longer makes sense, as from a tab that's out of date, does nothing.
+import ./matters { Choice, Matter }
+import ./outline { Passage, Topic, crossroads, notices, passage_at }
+import ./walk { Walk }
+
+pub type Reading {
+  pub readonly walk: Walk,
+  // A passage stays in here while one around it is closed, so it's still open when that reopens.
+  pub readonly opened: Set<Passage>,
+  pub readonly seen: Set<Passage>,
+}
+  claim every passage in @opened { @seen.has(passage) }
+
+pub fn Reading.new() -> Reading { Reading { walk: Walk(), opened: Set(), seen: Set() } }
+
+// Opening a passage for the first time takes the walker there. After that it's only remembering.
+pub fn Reading.open(edit self, passage: Passage) {
+  spec before = old self
+  claim if before.seen.has(passage) { identical(@walk, before.walk) }
+  claim identical(@walk.decisions, before.walk.decisions)
+  claim if passage.exists(before.walk) { @opened.has(passage) }
+  claim every other: Passage {
+    other == passage or @opened.has(other) == before.opened.has(other)
+  }
+
+  if not passage.exists(@walk) { return }
+  if not @seen.has(passage) {
+    @walk.go(passage.first_stop(@walk))
+    if notices(passage) is some(matter) { @walk.notice(matter) }
+  }
+
+  @seen.add(passage)
+  @opened.add(passage)
+}
+
+pub fn Reading.close(edit self, passage: Passage) {
+  claim identical(self, Reading { ..old self, opened: @opened })
+  claim every other: Passage {
+    @opened.has(other) == (other != passage and (old @opened).has(other))
+  }
+
+  @opened.swap_remove(passage)
+}
+
+// Takes the walker to a stop, and opens the passage for wherever that turns out to be.
+pub fn Reading.walk_to(edit self, stop: Int) {
+  if not 0 <= stop <= @walk.home() { return }
+  @walk.go(stop)
+  @show(passage_at(stop, @walk))
+}
+
+pub fn Reading.face(edit self, matter: Matter) {
+  if not @walk.is_avoiding(matter) { return }
+  @walk.go(@walk.stop_of(matter))
+  @show(crossroads(matter, @walk))
+}
+
+fn Reading.show(edit self, passage: Passage) {
+  for outer in passage.path() {
+    @seen.add(outer)
+    @opened.add(outer)
+  }
+}
+
+// The walker comes to where a first decision is made, unless that would mean hurrying past another.
+pub fn Reading.choose(edit self, choice: Choice) {
+  spec before = old @walk
+  claim @walk.bends == before.bends
+  claim if before.noticed.has(choice.matter) { @walk.decisions.get(choice.matter) == choice }
+  claim every other: Matter {
+    other == choice.matter or @walk.decisions.get(other) == before.decisions.get(other)
+  }
+
+  if not @walk.noticed.has(choice.matter) { return }
+  stop = @walk.stop_of(choice.matter)
+  if @walk.is_avoiding(choice.matter) and @walk.in_the_way(stop).is_empty() { @walk.go(stop) }
+  @walk.decide(choice)
+}
+
+// Closes just the phrases of the sentence itself, so each one reopens as it was left.
+pub fn Reading.fold(edit self) {
+  claim identical(@walk, old @walk) and @is_folded()
+
+  for topic in Topic.all {
+    if topic.parent == Topic.tale { @close(:topic(topic)) }
+  }
+}
+
+pub fn Reading.is_folded(self) -> Bool {
+  Topic.all.all(topic => topic.parent != Topic.tale or not @opened.has(:topic(topic)))
+}

@@ -1,0 +1,126 @@
+import ./telling { details, outcome, sentence, summary }
+
+type Few = Size where it < 64
+type Step = toggle(Few) | choose(Choice) | face(Matter) | walk_on | go_back(Few) | hurry | fold
+type Steps = List<Step> where it.size <= 30
+
+// The phrases that are on the page, in order.
+fn phrases(reading: Reading, within: Passage = :topic(:tale)) -> List<Passage> {
+  var found = List<Passage>()
+  for piece in details(within, reading.walk) {
+    :phrase(passage, _, _) = piece else continue
+    found.push(passage)
+    if reading.opened.has(passage) { found += phrases(reading, within: passage) }
+  }
+
+  found
+}
+
+fn page_text(reading: Reading) -> List<Text> {
+  phrases(reading).map(passage => {
+    if reading.opened.has(passage) { full_text(passage, reading.walk) } else { "closed" }
+  })
+}
+
+fn full_text(passage: Passage, walk: Walk) -> Text {
+  inside = details(passage, walk).map(piece => piece.text()).join("")
+  "{summary(passage, walk)}: {inside}{outcome(passage, walk)}"
+}
+
+fn apply(edit reading: Reading, step: Step) {
+  match step {
+    :toggle(number) => {
+      shown = phrases(reading)
+      passage = shown[number % shown.size]
+      if reading.opened.has(passage) { reading.close(passage) } else { reading.open(passage) }
+    }
+    :choose(choice) => reading.choose(choice)
+    :face(matter) => reading.face(matter)
+    :walk_on => reading.walk_to(reading.walk.position + 1)
+    :go_back(stop) => reading.walk_to(stop % (reading.walk.position + 1))
+    :hurry => reading.walk_to(reading.walk.home())
+    :fold => reading.fold()
+  }
+}
+
+fn after_opening(topics: [Topic]) -> Reading {
+  var reading = Reading()
+  for topic in topics { reading.open(:topic(topic)) }
+  reading
+}
+
+test "opening a later phrase hurries past the neighbor, but only once she has been noticed" {
+  expect after_opening([:lane, :gate, :bridge]).walk.bends.is_empty()
+  expect after_opening([:lane, :gate, :neighbor, :hinge, :bus]).walk.bends.is_empty()
+  expect after_opening([:lane, :gate, :neighbor, :bridge]).walk.bends == [:neighbor]
+}
+
+test "reopening a phrase that lies beyond a waiting matter isn't hurrying" {
+  var reading = after_opening([:lane, :bridge, :gate, :neighbor])
+  reading.close(:topic(:bridge))
+  reading.open(:topic(:bridge))
+  expect reading.walk.position == 1 and reading.walk.bends.is_empty()
+}
+
+test "making for home opens the bend that gets in the way" {
+  var reading = Reading()
+  reading.walk_to(reading.walk.home())
+  expect reading.opened.has(:bend(0)) and not reading.opened.has(:topic(:home))
+}
+
+test "requests from a stale tab do nothing" {
+  var reading = Reading()
+  reading.open(:bend(0))
+  reading.open(:topic(:hill))
+  reading.choose(:whistle)
+  reading.face(:dog)
+  reading.walk_to(6)
+  expect reading == Reading()
+}
+
+test "after any reading, closing and reopening any passage restores the page" (steps: Steps) {
+  var reading = after_opening([:lane, :gate, :neighbor])
+  for step in steps { apply(edit reading, step) }
+  before = page_text(reading)
+  for passage in phrases(reading).filter(it => reading.opened.has(it)) {
+    reading.close(passage)
+    reading.open(passage)
+    expect page_text(reading) == before
+  }
+}
+
+test "a passage changes only by deciding or hurrying past something at or before it" (
+  steps: Steps,
+) {
+  var reading = after_opening([:lane, :bridge, :allotments, :plot, :dog, :gate, :neighbor])
+  for step in steps {
+    (was, shown) = (copy reading.walk, phrases(reading))
+    apply(edit reading, step)
+    now = reading.walk
+    touched = Matter.all.filter(matter => {
+      was.decisions.get(matter) != now.decisions.get(matter)
+        or was.stop_of(matter) != now.stop_of(matter)
+    })
+
+    for passage in shown {
+      if touched.any(matter => was.stop_of(matter) <= passage.last_stop(now)) { continue }
+      expect full_text(passage, now) == full_text(passage, was)
+    }
+  }
+}
+
+test "from any reading, facing what's left leads home to one changed sentence" (steps: Steps) {
+  var reading = after_opening([:lane, :bridge, :dog])
+  for step in steps { apply(edit reading, step) }
+  for matter in Matter.all.sorted_by(it => reading.walk.stop_of(it)) {
+    reading.face(matter)
+    reading.choose(matter.choices()[0])
+  }
+
+  reading.walk_to(reading.walk.home())
+  reading.fold()
+  folded = sentence(reading.walk)
+  expect reading.walk.is_home() and phrases(reading).size <= 5
+  expect folded != sentence(Walk()) and folded.contains("came home")
+  expect folded.replace("Mrs.", "Mrs").find('.') == folded.replace("Mrs.", "Mrs").size - 1
+}
