@@ -1,5 +1,3 @@
-import ./matters { Choice, Matter }
-
 test "making for home with the message unplayed ends at a new bend, however often it's tried" {
   var walk = Walk()
   for tries in 1..=30 {

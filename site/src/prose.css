@@ -1,0 +1,116 @@
+.story {
+  margin-block: auto;
+  padding: 1rem var(--gutter) 2.5rem;
+  font-size: clamp(1.5rem, 2.7vw, 2.3rem);
+  line-height: 1.42;
+  transition: font-size 0.5s;
+}
+
+.story:has(.fold) {
+  font-size: clamp(1.3rem, 2vw, 1.7rem);
+}
+
+.phrase {
+  cursor: pointer;
+  border-radius: 0.15em;
+  text-decoration: underline dotted color-mix(in srgb, var(--accent) 70%, transparent);
+  text-decoration-thickness: 0.07em;
+  text-underline-offset: 0.2em;
+  transition: color 0.2s;
+}
+
+.phrase.unread {
+  color: var(--accent);
+  text-decoration-style: solid;
+  text-decoration-thickness: 0.05em;
+}
+
+.phrase:hover {
+  color: var(--accent);
+  background: color-mix(in srgb, var(--accent) 10%, transparent);
+}
+
+.phrase:focus-visible {
+  outline: 2px solid var(--accent);
+  outline-offset: 2px;
+}
+
+.phrase[aria-expanded="true"] {
+  font-style: italic;
+}
+
+.rewritten {
+  background: linear-gradient(var(--gold), var(--gold)) no-repeat 0 85% / 100% 45%;
+  animation: mark 1.1s ease-out;
+}
+
+/* A fold is a one-row grid, so that its height can be animated. */
+.fold {
+  display: grid;
+  grid-template-rows: 1fr;
+  margin: 0.55rem 0 0.7rem;
+  scroll-margin: 5rem 0 9rem;
+  font-size: 1.17rem;
+  line-height: 1.55;
+  transform-origin: top;
+  animation: unfold 0.45s ease-out;
+}
+
+.details {
+  min-height: 0;
+  padding: 0.15rem 0 0.2rem clamp(0.6rem, 1.5vw, 1.2rem);
+  border-left: 2px solid var(--rule);
+}
+
+.details:has(> .choices:not(.decided)) {
+  border-color: var(--accent);
+}
+
+.choices {
+  display: flex;
+  flex-wrap: wrap;
+  gap: 0.45rem;
+  margin: 0.8rem 0 0.3rem;
+}
+
+.choices button {
+  height: auto;
+  padding: 0.45rem 0.95rem;
+  border: 1px solid var(--accent);
+  border-radius: 1.2rem;
+  background: var(--raised);
+  color: var(--accent);
+  font-size: 1.02rem;
+  white-space: normal;
+}
+
+.choices.decided button {
+  border-color: var(--rule);
+  background: none;
+  color: var(--faint-ink);
+  box-shadow: none;
+}
+
+.choices button:hover,
+.choices button[aria-pressed="true"] {
+  border-color: var(--accent);
+  background: var(--accent);
+  color: var(--paper);
+}
+
+.outcome {
+  margin: 0.7rem 0 0;
+  animation: appear 0.9s ease-out;
+}
+
+@keyframes unfold {
+  from { opacity: 0; transform: perspective(50rem) rotateX(-65deg); }
+}
+
+@keyframes mark {
+  from { opacity: 0.1; background-size: 0 45%; }
+}
+
+@keyframes appear {
+  from { opacity: 0; }
+}

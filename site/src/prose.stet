@@ -1,0 +1,85 @@
+// The story as it's shown: phrases that open, the details beneath them, and the choices.
+import ./matters { Matter }
+import ./outline { Passage, crossroads }
+import ./session
+import ./telling { Piece }
+
+pub view Story() {
+  <article class="story" aria-label="The story">
+    <Details passage={:topic(:tale)}/>
+  </article>
+}
+
+view Details(passage: Passage) {
+  for index, piece in telling.details(passage, session.walk) key piece_key(index, piece) {
+    is_new = is_rewritten(piece, passage)
+    match piece {
+      :words(words) => <span class.rewritten={is_new}>{words}</span>
+      :phrase(inner, words, punctuation) => {
+        <Phrase passage={inner} words={words} is_new={is_new}/>
+        {punctuation}
+        if session.reading.opened.has(inner) { <Fold passage={inner}/> }
+      }
+    }
+  }
+}
+
+// A real button can't break across lines, as a phrase in a paragraph has to.
+view Phrase(passage: Passage, words: Str, is_new: Bool) {
+  <span
+    class="phrase"
+    class.unread={not session.reading.seen.has(passage)}
+    role="button"
+    tabindex="0"
+    aria-expanded={session.reading.opened.has(passage)}
+    on.click={session.toggle(passage)}
+    on.keydown.enter={session.toggle(passage)}
+    on.keydown.space.prevent={session.toggle(passage)}
+  >
+    <span key={words} class.rewritten={is_new}>{words}</span>
+  </span>
+}
+
+view Fold(passage: Passage) {
+  live outcome = telling.outcome(passage, session.walk)
+
+  <div class="fold" id={session.fold_id(passage)}>
+    <div class="details">
+      <Details passage={passage}/>
+      for matter in Matter.all {
+        if crossroads(matter, session.walk) == passage { <Choices matter={matter}/> }
+      }
+      if not @outcome.is_empty() { <p class="outcome" key={@outcome}>{@outcome}</p> }
+    </div>
+  </div>
+}
+
+view Choices(matter: Matter) {
+  live chosen = session.walk.decisions.get(matter)
+
+  <div
+    class="choices"
+    class.decided={@chosen is not none}
+    role="group"
+    aria-label="What to do about {matter.title}"
+  >
+    for choice in matter.choices() {
+      <button aria-pressed={@chosen == choice} on.click={session.choose(choice)}>
+        {choice.label}
+      </button>
+    }
+  </div>
+}
+
+// A phrase keeps its focus and its open details while the words around it are rewritten.
+fn piece_key(index: Int, piece: Piece) -> Text {
+  match piece {
+    :words(words) => "{index} {words}"
+    :phrase(passage, _, _) => "{session.fold_id(passage)}"
+  }
+}
+
+fn is_rewritten(piece: Piece, within: Passage) -> Bool {
+  earlier = session.earlier else return false
+  within.exists(earlier) and not telling.details(within, earlier).has(piece)
+}
