@@ -1,3 +1,4 @@
+import ./controls { Controls }
 import ./prose { Story }
 
 view Page() {
@@ -7,6 +8,7 @@ view Page() {
         <h1>"The Long Way Home"</h1>
       </header>
       <Story/>
+      <Controls/>
     </main>
   </div>
 }

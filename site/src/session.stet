@@ -1,35 +1,50 @@
 // The page's state, and all that the reader can do to it.
-import ./matters { Choice }
-import ./outline { Passage }
+import ./matters { Choice, Matter }
+import ./outline { Passage, crossroads, passage_at }
 import ./reading { Reading }
 import ./walk { Walk }
 
+// What the reader's last step did to the story.
+pub type News = nothing | hurried_past(List<Matter>) | decided
+
 pub var reading = Reading()
 pub live walk = @reading.walk
+pub var news = News.nothing
 
 // The walk as it was before the story was last rewritten, by which the page marks what changed.
 pub var earlier: Walk? = none
 
 pub fn toggle(passage: Passage) {
-  before = copy @walk
-  if @reading.opened.has(passage) {
-    @reading.close(passage)
-  } else {
-    @reading.open(passage)
-    Window.scroll_into_view(fold_id(passage))
-  }
-
-  note_changes(before)
+  if @reading.opened.has(passage) { return take_step(reading => reading.close(passage)) }
+  take_step(reading => reading.open(passage))
+  Window.scroll_into_view(fold_id(passage))
 }
 
 pub fn choose(choice: Choice) {
-  before = copy @walk
-  @reading.choose(choice)
-  note_changes(before)
+  take_step(reading => reading.choose(choice))
+  Window.scroll_into_view(fold_id(crossroads(choice.matter, @walk)))
 }
 
-fn note_changes(before: Walk) {
-  if @walk.bends != before.bends or @walk.decisions != before.decisions { @earlier = before }
+pub fn walk_to(stop: Int) {
+  take_step(reading => reading.walk_to(stop))
+  Window.scroll_into_view(fold_id(passage_at(@walk.position, @walk)))
+}
+
+pub fn face(matter: Matter) {
+  take_step(reading => reading.face(matter))
+  Window.scroll_into_view(fold_id(crossroads(matter, @walk)))
+}
+
+fn take_step(step: pure fn(edit Reading)) {
+  before = copy @walk
+  step(edit @reading)
+  @news = what_changed(before, @walk)
+  if @news != :nothing { @earlier = before }
+}
+
+fn what_changed(before: Walk, after: Walk) -> News {
+  if after.bends.size > before.bends.size { return :hurried_past(after.bends[before.bends.size..]) }
+  if after.decisions != before.decisions { :decided } else { :nothing }
 }
 
 pub fn fold_id(passage: Passage) -> HtmlName {

@@ -1,0 +1,64 @@
+// The bar beneath the story, which says where things stand and moves the walker on.
+import icons { Icon }
+import ./matters { Matter }
+import ./session
+import ./story/hill { count_bends }
+import ./walk { Walk }
+
+pub view Controls() {
+  live avoided = Matter.all.filter(matter => session.walk.is_avoiding(matter))
+  live next_stop = session.walk.position + 1
+
+  <footer class="controls">
+    <p role="status" class.bent={session.news is :hurried_past(_)}>{status()}</p>
+    <div class="bar">
+      if not @avoided.is_empty() {
+        <div class="avoided" role="group" aria-label="What you are avoiding">
+          <span>"Avoiding"</span>
+          for matter in @avoided {
+            <button aria-label="Face {matter.title}" on.click={session.face(matter)}>
+              {matter.title}
+            </button>
+          }
+        </div>
+      }
+      <div class="moves">
+        if not session.walk.is_home() {
+          <button on.click={session.walk_to(@next_stop)}>
+            <Icon name={icons.footprints}/>
+            if session.walk.in_the_way(@next_stop).is_empty() { "Walk on" } else { "Hurry past" }
+          </button>
+          <button on.click={session.walk_to(session.walk.home())}>
+            <Icon name={icons.house}/>
+            if @avoided.is_empty() { "Go home" } else { "Hurry home" }
+          </button>
+        }
+      </div>
+    </div>
+  </footer>
+}
+
+fn status() -> Text {
+  match session.news {
+    :hurried_past(matters) =>
+      "You hurried past {listed(matters)}, and the lane grew {count_bends(matters.size)}."
+    :decided => "That rewrote the story. What changed is marked in gold."
+    :nothing if session.reading.seen.is_empty() => "Choose any underlined words to linger on."
+    :nothing => "You are {whereabouts(session.walk)}."
+  }
+}
+
+pub fn whereabouts(walk: Walk) -> Text {
+  if walk.is_home() { return "home" }
+  village = [
+    "at the bus stop", "at the green gate", "on the mill bridge", "by the allotments",
+    "at the stile",
+  ]
+  village.get(walk.position) else "at bend {walk.position - village.size + 1} of {walk.bends.size}"
+}
+
+fn listed(matters: [Matter]) -> Text {
+  titles = matters.map(matter => matter.title)
+  last = titles.size - 1
+  if last == 0 { titles[0] } else { "{titles[..last].join(", ")} and {titles[last]}" }
+}
