@@ -1,4 +1,5 @@
 @import "stet/look";
+@import "./paints.css";
 
 @palette { color: #a4482a; gray: warm }
 
@@ -11,7 +12,7 @@
   --ink: light-dark(#2e2823, #ece4d3);
   --faint-ink: light-dark(#6f6355, #aba290);
   --rule: light-dark(#dfd1b6, #3c3d4f);
-  --accent: light-dark(#a4482a, #f0a875);
+  --rust: light-dark(#a4482a, #f0a875);
   --gold: light-dark(#f8dd8f, #5c4a1e);
 }
 
@@ -19,6 +20,26 @@ body {
   margin: 0;
   background: var(--paper);
   color: var(--ink);
+}
+
+.page {
+  display: grid;
+  grid-template-columns: min(46vw, 100dvh) 1fr;
+}
+
+.picture {
+  position: sticky;
+  top: 0;
+  z-index: 1;
+  order: -1;
+  height: 100dvh;
+  overflow: hidden;
+}
+
+.scene {
+  display: block;
+  width: 100%;
+  height: 100%;
 }
 
 .page > main {
@@ -45,6 +66,31 @@ h1 {
   font-weight: 400;
   letter-spacing: 0.22em;
   text-transform: uppercase;
+}
+
+/* On a narrow screen the picture is a strip along the top, which pans to follow the walker. */
+@media (max-width: 860px) and (orientation: portrait) {
+  .page {
+    --strip: 32dvh;
+    grid-template-columns: 100%;
+  }
+
+  .picture {
+    height: var(--strip);
+  }
+
+  .scene {
+    height: auto;
+    translate: 0 clamp(var(--strip) - 100%, var(--strip) * 0.72 - var(--focus), 0px);
+  }
+
+  .page > main {
+    min-height: calc(100dvh - var(--strip));
+  }
+
+  main > header {
+    min-height: 3rem;
+  }
 }
 
 @media (prefers-reduced-motion: reduce) {

@@ -1,4 +1,5 @@
 import ./controls { Controls }
+import ./picture/scene { Scene }
 import ./prose { Story }
 
 view Page() {
@@ -10,5 +11,6 @@ view Page() {
       <Story/>
       <Controls/>
     </main>
+    <aside class="picture"><Scene/></aside>
   </div>
 }

@@ -14,7 +14,7 @@
 }
 
 [role="status"].bent {
-  color: var(--accent);
+  color: var(--rust);
 }
 
 .bar,
@@ -40,10 +40,10 @@
 .avoided button {
   min-height: 1.8rem;
   padding: 0 0.65rem;
-  border: 1px dashed var(--accent);
+  border: 1px dashed var(--rust);
   border-radius: 1rem;
   background: none;
-  color: var(--accent);
+  color: var(--rust);
   font-size: 0.95rem;
   box-shadow: none;
 }
@@ -54,5 +54,15 @@
 }
 
 .moves button {
+  border: 1px solid var(--rule);
+  border-radius: 1.2rem;
+  background: var(--raised);
+  color: var(--ink);
   font-size: 1rem;
+}
+
+.moves button:hover,
+.avoided button:hover {
+  border-color: var(--rust);
+  background: color-mix(in srgb, var(--rust) 10%, var(--raised));
 }

@@ -3,7 +3,6 @@
   padding: 1rem var(--gutter) 2.5rem;
   font-size: clamp(1.5rem, 2.7vw, 2.3rem);
   line-height: 1.42;
-  transition: font-size 0.5s;
 }
 
 .story:has(.fold) {
@@ -13,25 +12,25 @@
 .phrase {
   cursor: pointer;
   border-radius: 0.15em;
-  text-decoration: underline dotted color-mix(in srgb, var(--accent) 70%, transparent);
+  text-decoration: underline dotted color-mix(in srgb, var(--rust) 70%, transparent);
   text-decoration-thickness: 0.07em;
   text-underline-offset: 0.2em;
   transition: color 0.2s;
 }
 
 .phrase.unread {
-  color: var(--accent);
+  color: var(--rust);
   text-decoration-style: solid;
   text-decoration-thickness: 0.05em;
 }
 
 .phrase:hover {
-  color: var(--accent);
-  background: color-mix(in srgb, var(--accent) 10%, transparent);
+  color: var(--rust);
+  background: color-mix(in srgb, var(--rust) 10%, transparent);
 }
 
 .phrase:focus-visible {
-  outline: 2px solid var(--accent);
+  outline: 2px solid var(--rust);
   outline-offset: 2px;
 }
 
@@ -49,21 +48,21 @@
   display: grid;
   grid-template-rows: 1fr;
   margin: 0.55rem 0 0.7rem;
-  scroll-margin: 5rem 0 9rem;
+  scroll-margin: calc(var(--strip, 0px) + 5rem) 0 9rem;
   font-size: 1.17rem;
   line-height: 1.55;
-  transform-origin: top;
-  animation: unfold 0.45s ease-out;
 }
 
 .details {
   min-height: 0;
   padding: 0.15rem 0 0.2rem clamp(0.6rem, 1.5vw, 1.2rem);
   border-left: 2px solid var(--rule);
+  transform-origin: top;
+  animation: unfold 0.45s ease-out;
 }
 
 .details:has(> .choices:not(.decided)) {
-  border-color: var(--accent);
+  border-color: var(--rust);
 }
 
 .choices {
@@ -76,10 +75,10 @@
 .choices button {
   height: auto;
   padding: 0.45rem 0.95rem;
-  border: 1px solid var(--accent);
+  border: 1px solid var(--rust);
   border-radius: 1.2rem;
   background: var(--raised);
-  color: var(--accent);
+  color: var(--rust);
   font-size: 1.02rem;
   white-space: normal;
 }
@@ -93,8 +92,8 @@
 
 .choices button:hover,
 .choices button[aria-pressed="true"] {
-  border-color: var(--accent);
-  background: var(--accent);
+  border-color: var(--rust);
+  background: var(--rust);
   color: var(--paper);
 }
 

@@ -1,0 +1,44 @@
+import test_tabs { BrowserTab, css, open_tab, wait }
+
+with test_tabs
+
+// Where something stands in the picture, from a transform that begins "translate(X Y)".
+fn spot(tab: BrowserTab, selector: Str) -> Text {
+  transform = tab.attribute(css(selector), "transform") else panic("it has no transform")
+  (inside, _) = (transform.strip_prefix("translate(") else "").cut(')')
+  inside
+}
+
+test "the walker goes to wherever the reader lingers" {
+  tab = open_tab("/")
+  expect spot(tab, ".walker") == "168.0 812.0"
+  tab.click("took the lane")
+  tab.click("crossed the mill bridge")
+  wait(200ms)
+  expect tab.count(css(".walking")) == 1
+  wait(4s)
+  expect spot(tab, ".walker") == "250.0 632.0" and tab.count(css(".walking")) == 0
+}
+
+test "hurrying bends the drawn lane and moves the house away, even in the middle of a stride" {
+  tab = open_tab("/")
+  straight = tab.attribute(css(".lane"), "d")
+  expect spot(tab, ".house") == "336.0 388.0"
+  tab.click("Hurry home")
+  wait(300ms)
+  tab.click("Hurry home")
+  wait(5s)
+  expect tab.attribute(css(".lane"), "d") != straight
+  expect spot(tab, ".house") == "336.0 324.0" and spot(tab, ".walker") == "420.0 361.8"
+  expect tab.attribute(css(".scene"), "aria-label")
+    == "The lane, with two bends on the hill. You are at bend 2 of 2."
+}
+
+test "the house lights up when the walker is home" {
+  tab = open_tab("/")
+  for label in ["Hurry home", "Just listen"] { tab.click(label) }
+  expect tab.count(css(".house .lit")) == 0
+  tab.click("Go home")
+  wait(5s)
+  expect tab.count(css(".house .lit")) == 3 and spot(tab, ".walker") == spot(tab, ".house")
+}
