@@ -7,7 +7,7 @@
 
 .scene {
   --late: calc(var(--dusk) * 1%);
-  --shade: #151c42 calc(var(--dusk) * 0.66%);
+  --shade: #101b52 calc(var(--dusk) * (var(--dusk) + 25) * 0.0053%);
   transition: --dusk 2.5s;
 }
 
@@ -23,9 +23,9 @@
   stroke-linejoin: round;
 }
 
-.zenith { stop-color: color-mix(in oklab, #7fa8b8, #0d1233 var(--late)) }
-.midsky { stop-color: color-mix(in oklab, #f5d5a0, #2b2c62 var(--late)) }
-.horizon { stop-color: color-mix(in oklab, #f7a668, #8a5276 var(--late)) }
+.zenith { stop-color: color-mix(in oklch, #7fa8b8, #0d1233 var(--late)) }
+.midsky { stop-color: color-mix(in oklch, #f5d5a0, #33296b var(--late)) }
+.horizon { stop-color: color-mix(in oklch, #f7a668, #8a5276 var(--late)) }
 .stars { fill: #fff6dc; opacity: calc((var(--dusk) - 40) / 60) }
 .sun { translate: 0 calc(var(--dusk) * 1.9px); opacity: calc((110 - var(--dusk)) / 50) }
 
@@ -68,11 +68,37 @@
 .skin { --paint: #e3b08a }
 .coat { --paint: #c93f2b }
 .scarf { --paint: #f6cf5c; --width: 3.5 }
+.stone { --paint: #bdb5a6 }
+.coping { --paint: #8e8779; --width: 4 }
+.pink { --paint: #f3cdb6 }
+.green { --paint: #1f7a5a }
+.plum { --paint: #8a3f78 }
+.brown-skin { --paint: #7a4a30 }
+.straw { --paint: #ecd08a }
+.tweed { --paint: #a37b48 }
+.pear, .finch { --paint: #f7d445; --width: 2.5; --shade: #151c42 calc(var(--dusk) * 0.25%) }
+.soil { --paint: #80603f }
+.cabbages { --paint: #9cc07a; --width: 6; stroke-dasharray: 0 8 }
+.vine { --paint: #5fb04e; --width: 4.5 }
+.dry-vine { --paint: #b5502a }
+.post, .roof { --width: 5.5 }
+.lamp { --paint: #ffe08a; --shade: #151c42 0% }
+.smoke { --paint: #fff; --width: 6; opacity: 0.45; animation: arrive 3s }
 .glass { --paint: #4a5568; transition: fill 1s 1s }
 .bars { --paint: #fbf0da; --width: 1.5 }
 .halo { opacity: 0; transition: opacity 1s 1s; pointer-events: none }
 .lit .halo { opacity: 0.8 }
 .lit .glass { fill: #ffd56b }
+
+.found { animation: arrive 1.2s }
+.gate { transform-origin: -14px -6px; rotate: 17deg; transition: rotate 1s }
+.gate.mended { rotate: 0deg }
+.neighbor { translate: 3px -28px; transition: translate 1.5s }
+.neighbor.down { translate: -12px 2px }
+.wheel { animation: turn 16s linear infinite }
+.finches { animation: flutter 1.4s ease-in-out infinite alternate }
+.signal { animation: arrive 1.4s ease-in-out infinite alternate }
+.leaving { translate: 900px -12px; animation: leave 9s ease-in; pointer-events: none }
 
 /* The walker stays bright enough to find in the dark. */
 .walker { --shade: #151c42 calc(var(--dusk) * 0.2%); pointer-events: none }
@@ -83,6 +109,23 @@
 @keyframes stride {
   from { rotate: -24deg }
   to { rotate: 24deg }
+}
+
+@keyframes arrive {
+  from { opacity: 0 }
+}
+
+@keyframes turn {
+  to { rotate: 1turn }
+}
+
+@keyframes flutter {
+  to { translate: 5px -7px }
+}
+
+@keyframes leave {
+  0% { opacity: 0; translate: 0 0 }
+  8%, 20% { opacity: 1; translate: 0 0 }
 }
 
 @keyframes drift {

@@ -84,7 +84,7 @@ pub view Road() {
 
 const trees = [
   (38.0, 470.0), (76.0, 474.0), (590.0, 462.0), (-40.0, 560.0), (44.0, 556.0), (604.0, 552.0),
-  (672.0, 548.0), (12.0, 640.0), (700.0, 730.0), (-60.0, 780.0), (606.0, 792.0),
+  (672.0, 548.0), (12.0, 640.0), (700.0, 730.0), (-60.0, 780.0),
 ]
 
 const poplars = [(108.0, 474.0), (520.0, 556.0), (540.0, 560.0), (560.0, 556.0), (76.0, 572.0)]

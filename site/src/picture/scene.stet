@@ -3,9 +3,10 @@ import ../controls { whereabouts }
 import ../session
 import ../story/hill { count_bends }
 import ./buildings { House }
-import ./figures { Walker }
+import ./figures { Dog, Walker }
 import ./land { Fields, Hills, Road, Sky, Woods }
 import ./lane { Lane, height, width }
+import ./village { Allotments, BusStop, GreenGate, HillFoot, MillBridge, did }
 
 var shown_position = F64(session.walk.position)
 var shown_bends = F64(session.walk.bends.size)
@@ -14,6 +15,7 @@ live position = F64(session.walk.position)
 live bends = F64(session.walk.bends.size)
 live shown_lane = Lane(@shown_bends)
 live walker = @shown_lane.at(@shown_position)
+live is_dog_following = did(:whistle) and @shown_position >= F64(session.walk.stop_of(:dog))
 
 // The evening wears on as the walker goes, but it's only night once they're home.
 live dusk = if session.walk.is_home() { 100 } else { min(session.walk.position * 10, 85) }
@@ -59,8 +61,13 @@ pub view Scene() {
     <path class="lane" d={@shown_lane.outline(20.0)}/>
     <Road/>
     <g class="house" transform={@shown_lane.house().place(size: 1.2)}>
-      <House is_lit={session.walk.is_home()}/>
+      <House is_lit={session.walk.is_home()} has_guest={did(:call)}/>
     </g>
+    <HillFoot/>
+    <Allotments/>
+    <MillBridge is_dog_following={@is_dog_following}/>
+    <GreenGate/>
+    <BusStop/>
     <Party/>
   </svg>
 }
@@ -74,6 +81,9 @@ view Party() {
     class.walking={@shown_position != @position}
     transform={@walker.place(size: 1.1)}
   >
-    <g transform="scale({if @lane_runs_left != @is_going_back { -1 } else { 1 }} 1)"><Walker/></g>
+    <g transform="scale({if @lane_runs_left != @is_going_back { -1 } else { 1 }} 1)">
+      if @is_dog_following { <g transform="translate(-30 1) scale(0.9)"><Dog/></g> }
+      <Walker/>
+    </g>
   </g>
 }

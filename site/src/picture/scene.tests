@@ -42,3 +42,37 @@ test "the house lights up when the walker is home" {
   wait(5s)
   expect tab.count(css(".house .lit")) == 3 and spot(tab, ".walker") == spot(tab, ".house")
 }
+
+fn click_all(tab: BrowserTab, labels: [Str]) {
+  for label in labels { tab.click(label) }
+}
+
+test "figures appear as the reader lingers on them" {
+  tab = open_tab("/")
+  expect tab.count(css(".neighbor, .dog, .heron, .scarecrow")) == 0
+  click_all(tab, ["took the lane", "crossed the mill bridge", "the river, low and slow"])
+  expect tab.count(css(".dog, .heron")) == 2 and tab.count(css(".neighbor, .scarecrow")) == 0
+  click_all(tab, ["came to a green gate", "went along by the allotments"])
+  expect tab.count(css(".neighbor, .scarecrow")) == 2
+}
+
+test "the picture shows what was decided at the gate" {
+  tab = open_tab("/")
+  click_all(tab, ["Walk on", "a neighbor", "Face Mrs. Okoro"])
+  expect tab.count(css(".pear")) == 7 and tab.count(css(".mended, .lit")) == 0
+  tab.click("Hold the ladder for her")
+  expect tab.count(css(".pear")) == 2 and tab.count(css(".mended, .lit")) == 0
+  tab.click("Say nothing, and mend the gate")
+  expect tab.count(css(".pear")) == 7 and tab.count(css(".mended")) == 1
+}
+
+test "there is one dog, who is on the bridge, at the mill or with the walker" {
+  tab = open_tab("/")
+  click_all(tab, ["Walk on", "Walk on", "a black and white dog", "Face the dog"])
+  wait(4s)
+  expect tab.count(css(".dog")) == 1 and tab.count(css(".on-the-bridge .dog")) == 1
+  tab.click("Tell Tom she is his now")
+  expect tab.count(css(".dog")) == 1 and tab.count(css(".at-the-mill .dog")) == 1
+  tab.click("Whistle, the way he did")
+  expect tab.count(css(".dog")) == 1 and tab.count(css(".walker .dog")) == 1
+}
