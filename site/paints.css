@@ -24,8 +24,8 @@
 }
 
 .zenith { stop-color: color-mix(in oklch, #7fa8b8, #0d1233 var(--late)) }
-.midsky { stop-color: color-mix(in oklch, #f5d5a0, #33296b var(--late)) }
-.horizon { stop-color: color-mix(in oklch, #f7a668, #8a5276 var(--late)) }
+.midsky { stop-color: color-mix(in oklch, #f5d5a0, #272c5a var(--late)) }
+.horizon { stop-color: color-mix(in oklch, #f7a668, #66506e var(--late)) }
 .stars { fill: #fff6dc; opacity: calc((var(--dusk) - 40) / 60) }
 .sun { translate: 0 calc(var(--dusk) * 1.9px); opacity: calc((110 - var(--dusk)) / 50) }
 
@@ -100,6 +100,13 @@
 .signal { animation: arrive 1.4s ease-in-out infinite alternate }
 .leaving { translate: 900px -12px; animation: leave 9s ease-in; pointer-events: none }
 
+.stop { cursor: pointer; outline: none }
+.beacon { opacity: 0; transition: opacity 0.5s; pointer-events: none }
+.waiting .beacon { opacity: 0.75; animation: beckon 2s ease-in-out infinite alternate }
+.stop:hover .beacon, .stop:focus-visible .beacon { opacity: 1; animation: none }
+.stop:focus-visible .beacon { stroke: #fff; stroke-width: 4 }
+.echo { --shade: #101b52 calc(var(--dusk) * 0.3%) }
+
 /* The walker stays bright enough to find in the dark. */
 .walker { --shade: #151c42 calc(var(--dusk) * 0.2%); pointer-events: none }
 .leg { transform-origin: 0 -16px }
@@ -113,6 +120,10 @@
 
 @keyframes arrive {
   from { opacity: 0 }
+}
+
+@keyframes beckon {
+  to { opacity: 0.35 }
 }
 
 @keyframes turn {

@@ -14,6 +14,7 @@
   --rule: light-dark(#dfd1b6, #3c3d4f);
   --rust: light-dark(#a4482a, #f0a875);
   --gold: light-dark(#f8dd8f, #5c4a1e);
+  scroll-behavior: smooth;
 }
 
 body {
@@ -70,8 +71,11 @@ h1 {
 
 /* On a narrow screen the picture is a strip along the top, which pans to follow the walker. */
 @media (max-width: 860px) and (orientation: portrait) {
-  .page {
+  :root {
     --strip: 32dvh;
+  }
+
+  .page {
     grid-template-columns: 100%;
   }
 

@@ -1,3 +1,4 @@
+import widgets/tooltips
 import ./controls { Controls }
 import ./picture/scene { Scene }
 import ./prose { Story }
@@ -12,5 +13,6 @@ view Page() {
       <Controls/>
     </main>
     <aside class="picture"><Scene/></aside>
+    <tooltips.Tooltips/>
   </div>
 }

@@ -1,4 +1,4 @@
-import test_tabs { BrowserTab, css, open_tab }
+import test_tabs { BrowserTab, css, open_tab, wait }
 
 with test_tabs
 
@@ -125,4 +125,21 @@ test "making the same choice twice changes nothing more" {
   (text, marks) = (story(tab), tab.texts(css(".rewritten")))
   tab.click("Just listen")
   expect story(tab) == text and tab.texts(css(".rewritten")) == marks
+}
+
+test "the decision at a new bend is brought into view, clear of the bar" {
+  set_time_limit(2m)
+  tab = open_tab("/")
+  tab.resize(1440, 900)
+  click_all(tab, [
+    "got off the bus",
+    "Walk on",
+    "a neighbor",
+    "Hurry past",
+    "a black and white dog",
+  ])
+  tab.click("Hurry home")
+  wait(3s)
+  choices = tab.bounding_box(css(".choices"))
+  expect 0.0 < choices.y and choices.y + choices.height < tab.bounding_box(css(".controls")).y
 }

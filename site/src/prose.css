@@ -9,6 +9,13 @@
   font-size: clamp(1.3rem, 2vw, 1.7rem);
 }
 
+/* Whatever is scrolled to has to clear the picture's strip above and the bar below. */
+.fold,
+.phrase,
+.choices button {
+  scroll-margin: calc(var(--strip, 0px) + 4rem) 0 10.5rem;
+}
+
 .phrase {
   cursor: pointer;
   border-radius: 0.15em;
@@ -48,7 +55,6 @@
   display: grid;
   grid-template-rows: 1fr;
   margin: 0.55rem 0 0.7rem;
-  scroll-margin: calc(var(--strip, 0px) + 5rem) 0 9rem;
   font-size: 1.17rem;
   line-height: 1.55;
 }
@@ -57,8 +63,7 @@
   min-height: 0;
   padding: 0.15rem 0 0.2rem clamp(0.6rem, 1.5vw, 1.2rem);
   border-left: 2px solid var(--rule);
-  transform-origin: top;
-  animation: unfold 0.45s ease-out;
+  animation: unfold 0.55s ease-out;
 }
 
 .details:has(> .choices:not(.decided)) {
@@ -102,8 +107,10 @@
   animation: appear 0.9s ease-out;
 }
 
+/* This can't be a transform, which would throw off a scroll to a passage inside it. */
 @keyframes unfold {
-  from { opacity: 0; transform: perspective(50rem) rotateX(-65deg); }
+  from { opacity: 0; clip-path: inset(0 0 100%); }
+  to { clip-path: inset(0); }
 }
 
 @keyframes mark {

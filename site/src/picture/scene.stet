@@ -5,8 +5,9 @@ import ../story/hill { count_bends }
 import ./buildings { House }
 import ./figures { Dog, Walker }
 import ./land { Fields, Hills, Road, Sky, Woods }
-import ./lane { Lane, height, width }
-import ./village { Allotments, BusStop, GreenGate, HillFoot, MillBridge, did }
+import ./lane { Lane, Point, height, width }
+import ./stops { Bends, Stop }
+import ./village { Allotments, BusStop, GreenGate, HillFoot, LeavingBus, MillBridge, did }
 
 var shown_position = F64(session.walk.position)
 var shown_bends = F64(session.walk.bends.size)
@@ -60,16 +61,28 @@ pub view Scene() {
     <path class="lane-edge" d={@shown_lane.outline(25.0)}/>
     <path class="lane" d={@shown_lane.outline(20.0)}/>
     <Road/>
-    <g class="house" transform={@shown_lane.house().place(size: 1.2)}>
-      <House is_lit={session.walk.is_home()} has_guest={did(:call)}/>
-    </g>
-    <HillFoot/>
-    <Allotments/>
-    <MillBridge is_dog_following={@is_dog_following}/>
-    <GreenGate/>
-    <BusStop/>
+    <Landmarks/>
     <Party/>
   </svg>
+}
+
+view Landmarks() {
+  live house = @shown_lane.house()
+
+  <Stop stop={session.walk.home()} name="the house" at={@house}>
+    <g class="house" transform={@house.place(size: 1.2)}>
+      <House is_lit={session.walk.is_home()} has_guest={did(:call)}/>
+    </g>
+  </Stop>
+  <Bends lane={@shown_lane} grown={@shown_bends}/>
+  <Stop stop={4} name="the stile" at={Point { x: 384.0, y: 466.0 }}><HillFoot/></Stop>
+  <Stop stop={3} name="the allotments" at={Point { x: 228.0, y: 528.0 }}><Allotments/></Stop>
+  <Stop stop={2} name="the mill bridge" at={Point { x: 224.0, y: 636.0 }}>
+    <MillBridge is_dog_following={@is_dog_following}/>
+  </Stop>
+  <Stop stop={1} name="the green gate" at={Point { x: 478.0, y: 712.0 }}><GreenGate/></Stop>
+  <Stop stop={0} name="the bus stop" at={Point { x: 76.0, y: 804.0 }}><BusStop/></Stop>
+  <LeavingBus/>
 }
 
 view Party() {

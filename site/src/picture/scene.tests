@@ -76,3 +76,18 @@ test "there is one dog, who is on the bridge, at the mill or with the walker" {
   tab.click("Whistle, the way he did")
   expect tab.count(css(".dog")) == 1 and tab.count(css(".walker .dog")) == 1
 }
+
+test "each bend shows what it brought round, and only the stops where something waits glow" {
+  tab = open_tab("/")
+  expect tab.attribute(css(".waiting"), "aria-label") == "Go to the stile"
+  click_all(tab, ["Go to the allotments", "Plot Nine", "Go to the house"])
+  wait(5s)
+  expect tab.count(css(".echo")) == 2
+  expect tab.count(css(".waiting[aria-label='Go to bend 1'] .echo-garden")) == 1
+  expect tab.count(css(".waiting[aria-label='Go to bend 2'] .echo-message")) == 1
+  expect tab.count(css(".waiting")) == 2
+
+  click_all(tab, ["Sign for another year", "Go to bend 2"])
+  expect tab.count(css(".waiting")) == 1 and tab.is_visible("Just listen")
+  expect tab.count(css(".echo")) == 2
+}

@@ -17,6 +17,9 @@ view At(x: F64, y: F64, children: view(), size: F64 = 1.0, is_found: Bool = fals
 
 pub view BusStop() {
   <At x={76.0} y={804.0}><Shelter has_nest={has_seen(:shelter)}/></At>
+}
+
+pub view LeavingBus() {
   if has_seen(:bus) {
     <g class="leaving"><At x={330.0} y={838.0}><Bus/></At></g>
   }

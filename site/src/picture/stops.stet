@@ -1,0 +1,70 @@
+// What stands at each stop on the hill, and the stops as things to click.
+import ../matters { Matter, village_stops }
+import ../session
+import ./figures { Dog }
+import ./lane { Lane, Point }
+import ./props { Arch, BeanPoles, Gate, PearTree, Signal, Stile }
+
+// A stop is a shortcut to its passage, and glows while something is waiting there.
+pub view Stop(stop: Int, name: Str, at: Point, children: view()) {
+  live is_waiting = Matter.all.any(matter => {
+    session.walk.is_avoiding(matter) and session.walk.stop_of(matter) == stop
+  })
+
+  <g
+    class="stop"
+    class.waiting={@is_waiting}
+    role="button"
+    tabindex="0"
+    aria-label="Go to {name}"
+    data-tip="Go to {name}"
+    on.click={session.walk_to(stop)}
+    on.keydown.enter={session.walk_to(stop)}
+    on.keydown.space.prevent={session.walk_to(stop)}
+  >
+    <g transform={at.place()}>
+      <circle class="beacon" cy="-24" r="74" fill="url(#glow)"/>
+      <circle cy="-20" r="36" fill="transparent"/>
+    </g>
+    children()
+  </g>
+}
+
+// The farthest bend is drawn first. A bend that has only begun to grow has nothing on it yet.
+pub view Bends(lane: Lane, grown: F64) {
+  live size = max(0.4, 0.95 - grown * 0.03)
+
+  for number, matter in reverse session.walk.bends key number {
+    if F64(number) + 0.6 > grown { continue }
+    stop = village_stops + number
+    tip = lane.at(F64(stop))
+    outward = if number % 2 == 0 { -56.0 } else { 56.0 }
+    at = Point { x: tip.x + outward * tip.scale() * @size, y: tip.y + 6.0 }
+    <Stop stop={stop} name="bend {number + 1}" at={at}>
+      <g class="found echo echo-{matter.name}" transform={at.place(size: @size)}>
+        <Echo matter={matter} is_last={session.walk.stop_of(matter) == stop}/>
+      </g>
+    </Stop>
+  }
+}
+
+// The landmark that a bend has brought round again.
+view Echo(matter: Matter, is_last: Bool) {
+  live choice = if is_last { session.walk.decisions.get(matter) } else { none }
+
+  match matter {
+    :neighbor => {
+      <g transform="translate(0 -4) scale(0.7)"><PearTree is_picked={@choice == :pick_pears}/></g>
+      <g transform="translate(0 6)"><Gate is_mended={@choice == :mend_gate}/></g>
+    }
+    :dog => {
+      <g transform="translate(0 -14) scale(0.65)"><Arch/></g>
+      if @choice is none { <g transform="translate(0 -20)"><Dog/></g> }
+    }
+    :garden => <BeanPoles is_tended={@choice == :sign}/>
+    :message => {
+      <Stile/>
+      if is_last and @choice is none { <Signal/> }
+    }
+  }
+}
