@@ -52,6 +52,23 @@ body {
   --gutter: max(clamp(1.1rem, 4.2vw, 4rem), (100% - 42rem) / 2);
 }
 
+.sheet {
+  margin-block: auto;
+  outline: none;
+}
+
+:is(.moves, .ending) button {
+  border: 1px solid var(--rule);
+  border-radius: 1.2rem;
+  background: var(--raised);
+  color: var(--ink);
+  font-size: 1rem;
+}
+
+:is(.moves, .ending) button:hover {
+  border-color: var(--rust);
+}
+
 main > header {
   display: flex;
   align-items: center;

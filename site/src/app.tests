@@ -143,3 +143,65 @@ test "the decision at a new bend is brought into view, clear of the bar" {
   choices = tab.bounding_box(css(".choices"))
   expect 0.0 < choices.y and choices.y + choices.height < tab.bounding_box(css(".controls")).y
 }
+
+const short_way =
+  "One October evening I got off the bus, took the lane, called my sister, and came home to make "
+    + "up the spare bed."
+
+fn go_the_short_way(tab: BrowserTab) {
+  click_all(tab, ["Face Nell’s message", "Call her, without listening", "Go home"])
+}
+
+fn fold_up(tab: BrowserTab) {
+  tab.click("Fold the story")
+  wait(1s)
+}
+
+test "at home the story folds back to one changed sentence, which can be copied and reopened" {
+  tab = open_tab("/")
+  expect not tab.is_visible("Fold the story")
+  go_the_short_way(tab)
+  unfolded = story(tab)
+  expect tab.texts(css(".synopsis")) == [short_way]
+  fold_up(tab)
+  expect story(tab) == short_way and tab.is_focused(css("h2", text: "and came home with"))
+  expect tab.has_text(css(".beginning"), "did not listen to my sister’s message, and walked home.")
+  tab.click("Copy the sentence")
+  expect tab.copied() == short_way
+
+  click_all(tab, ["called my sister", "came home to make up the spare bed"])
+  expect story(tab) == unfolded and tab.count(css(".beginning")) == 0
+}
+
+test "opening something while the story is folding calls the folding off" {
+  tab = open_tab("/")
+  go_the_short_way(tab)
+  tab.click("Fold the story")
+  wait(300ms)
+  tab.click("got off the bus")
+  wait(2s)
+  expect tab.is_visible("the old wooden shelter") and tab.count(css(".folding")) == 0
+  expect status(tab) == "You are at the bus stop."
+}
+
+test "something that's noticed after getting home still has to be faced" {
+  tab = open_tab("/")
+  go_the_short_way(tab)
+  find_the_letter(tab)
+  expect not tab.is_visible("Fold the story")
+  tab.click("Hurry home")
+  expect tab.is_visible("was still not home") and not tab.is_visible("a blue door")
+  click_all(tab, ["Ask about that morning", "Go home"])
+  expect tab.is_visible("a blue door") and tab.is_visible("Fold the story")
+}
+
+test "starting over asks first, and then straightens the lane" {
+  tab = open_tab("/")
+  opening = story(tab)
+  click_all(tab, ["Hurry home", "Start over", "Keep walking"])
+  expect tab.is_visible("went a bend out of my way")
+  click_all(tab, ["Start over", "Go back"])
+  wait(5s)
+  expect story(tab) == opening and tab.count(css(".rewritten, .echo")) == 0
+  expect tab.attribute(css(".house"), "transform") == "translate(336.0 388.0) scale(0.706)"
+}

@@ -51,18 +51,15 @@
 .moves {
   align-self: end;
   margin-left: auto;
+  outline: none;
 }
 
-.moves button {
-  border: 1px solid var(--rule);
-  border-radius: 1.2rem;
-  background: var(--raised);
-  color: var(--ink);
-  font-size: 1rem;
-}
-
-.moves button:hover,
 .avoided button:hover {
-  border-color: var(--rust);
   background: color-mix(in srgb, var(--rust) 10%, var(--raised));
+}
+
+.moves .fold-up {
+  border-color: var(--rust);
+  background: var(--rust);
+  color: var(--paper);
 }

@@ -22,7 +22,7 @@ pub view Controls() {
           }
         </div>
       }
-      <div class="moves">
+      <div class="moves" tabindex="-1">
         if not session.walk.is_home() {
           <button on.click={session.walk_to(@next_stop)}>
             <Icon name={icons.footprints}/>
@@ -31,6 +31,11 @@ pub view Controls() {
           <button on.click={session.walk_to(session.walk.home())}>
             <Icon name={icons.house}/>
             if @avoided.is_empty() { "Go home" } else { "Hurry home" }
+          </button>
+        } else if not session.is_ended {
+          <button class="fold-up" on.click={session.fold()}>
+            <Icon name={icons.fold_vertical}/>
+            "Fold the story"
           </button>
         }
       </div>
@@ -44,6 +49,7 @@ fn status() -> Text {
       "You hurried past {listed(matters)}, and the lane grew {count_bends(matters.size)}."
     :decided => "That rewrote the story. What changed is marked in gold."
     :nothing if session.reading.seen.is_empty() => "Choose any underlined words to linger on."
+    :nothing if session.is_ended => "It is all still in there. Open any phrase to see."
     :nothing => "You are {whereabouts(session.walk)}."
   }
 }

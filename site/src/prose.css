@@ -1,12 +1,41 @@
 .story {
-  margin-block: auto;
-  padding: 1rem var(--gutter) 2.5rem;
+  padding: 0.5rem var(--gutter) 2rem;
   font-size: clamp(1.5rem, 2.7vw, 2.3rem);
   line-height: 1.42;
 }
 
 .story:has(.fold) {
   font-size: clamp(1.3rem, 2vw, 1.7rem);
+}
+
+.story.ended {
+  font-size: clamp(1.3rem, 2.25vw, 2rem);
+}
+
+.synopsis {
+  position: absolute;
+  inset: 0 0 auto;
+  margin: 0;
+  padding: 1.4rem 9% 3rem;
+  background: linear-gradient(#101b52a0, #101b5270 55%, transparent);
+  color: #fff8ea;
+  font-size: clamp(0.9rem, 1.25vw, 1.2rem);
+  font-style: italic;
+  line-height: 1.4;
+  text-align: center;
+  pointer-events: none;
+  animation: appear 1s;
+}
+
+.changed {
+  color: #ffdf80;
+  animation: appear 1.2s;
+}
+
+@media (max-width: 860px), (max-height: 560px) {
+  .synopsis {
+    display: none;
+  }
 }
 
 /* Whatever is scrolled to has to clear the picture's strip above and the bar below. */
@@ -57,6 +86,20 @@
   margin: 0.55rem 0 0.7rem;
   font-size: 1.17rem;
   line-height: 1.55;
+}
+
+.folding > .fold {
+  grid-template-rows: 0fr;
+  margin: 0;
+  transition: all 0.85s ease-in-out;
+}
+
+.folding > .fold > .details {
+  overflow: hidden;
+  opacity: 0;
+  transform: perspective(60rem) rotateX(-80deg);
+  transform-origin: top;
+  transition: all 0.85s ease-in;
 }
 
 .details {

@@ -5,9 +5,28 @@ import ./session
 import ./telling { Piece }
 
 pub view Story() {
-  <article class="story" aria-label="The story">
+  <article
+    class="story"
+    class.ended={session.is_ended}
+    class.folding={session.fold.running}
+    aria-label="The story"
+  >
     <Details passage={:topic(:tale)}/>
   </article>
+}
+
+// The whole sentence, which stays in sight while the story's own copy is unfolded and scrolled
+// away.
+pub view Synopsis() {
+  tale = Passage.topic(:tale)
+
+  <p class="synopsis">
+    for index, piece in telling.details(tale, session.walk) key "{index} {piece.text()}" {
+      <span class.changed={piece is :phrase(_, _, _) and is_rewritten(piece, tale)}>
+        {piece.text()}
+      </span>
+    }
+  </p>
 }
 
 view Details(passage: Passage) {

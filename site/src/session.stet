@@ -9,6 +9,7 @@ pub type News = nothing | hurried_past(List<Matter>) | decided
 
 pub var reading = Reading()
 pub live walk = @reading.walk
+pub live is_ended = @walk.is_home() and @reading.is_folded()
 pub var news = News.nothing
 
 // The walk as it was before the story was last rewritten, by which the page marks what changed.
@@ -35,7 +36,30 @@ pub fn face(matter: Matter) {
   Window.scroll_into_view(fold_id(crossroads(matter, @walk)))
 }
 
+// The passages shut on the page first, and any other step in that time calls the folding off.
+pub action fold() {
+  skip if running
+
+  await sleep(900ms)
+  @reading.fold()
+  forget_changes()
+  Window.focus("ending")
+}
+
+pub fn start_over() {
+  fold.stop()
+  @reading = Reading()
+  forget_changes()
+  Window.focus("sheet")
+}
+
+fn forget_changes() {
+  @news = :nothing
+  @earlier = none
+}
+
 fn take_step(step: pure fn(edit Reading)) {
+  fold.stop()
   before = copy @walk
   step(edit @reading)
   @news = what_changed(before, @walk)

@@ -1,0 +1,36 @@
+// What's shown around the sentence once the story has been folded at home.
+import icons { Icon }
+import widgets/toasts
+import ./session
+import ./telling { sentence }
+import ./walk { Walk }
+
+pub view Beginning() {
+  <section class="beginning">
+    <h2>"You set out with"</h2>
+    <p>{sentence(Walk())}</p>
+    <h2 id="ending" tabindex="-1">"and came home with"</h2>
+  </section>
+}
+
+pub view Ending() {
+  <section class="ending">
+    <div class="row">
+      <button on.click={copy_sentence()}><Icon name={icons.clipboard}/>"Copy the sentence"</button>
+      <button on.click={session.start_over()}>
+        <Icon name={icons.rotate_ccw}/>
+        "Walk it again"
+      </button>
+    </div>
+  </section>
+}
+
+action copy_sentence() {
+  skip if running
+
+  if await Clipboard.write(sentence(session.walk)) {
+    toasts.show("The sentence is copied.")
+  } else {
+    toasts.show("This browser wouldn’t copy it.", kind: :error)
+  }
+}
