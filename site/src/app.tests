@@ -205,3 +205,59 @@ test "starting over asks first, and then straightens the lane" {
   expect story(tab) == opening and tab.count(css(".rewritten, .echo")) == 0
   expect tab.attribute(css(".house"), "transform") == "translate(336.0 388.0) scale(0.706)"
 }
+
+test "a reload keeps the walk, its bends and what was open" {
+  tab = open_tab("/")
+  find_the_letter(tab)
+  click_all(tab, ["Hurry home", "Hold the ladder for her"])
+  before = story(tab)
+  tab.reload()
+  expect story(tab) == before and status(tab) == "You are at bend 1 of 2."
+  expect tab.count(css(".echo")) == 2
+}
+
+test "finished walks are remembered once each, and abandoned ones aren't" {
+  tab = open_tab("/")
+  for _ in 0..2 {
+    go_the_short_way(tab)
+    fold_up(tab)
+    expect tab.count(css(".ending li")) == 0
+    tab.click("Walk it again")
+  }
+
+  click_all(tab, ["Hurry home", "Start over", "Go back", "Hurry home", "Just listen", "Go home"])
+  fold_up(tab)
+  expect tab.texts(css(".ending li")) == [short_way]
+}
+
+test "two tabs take turns at the same walk" {
+  (first, second) = (open_tab("/"), open_tab("/"))
+  first.click("Hurry home")
+  second.click("Hurry home")
+  first.click("Just listen")
+  expect story(first) == story(second) and status(second) == "You are at bend 2 of 2."
+  click_all(second, ["Start over", "Go back"])
+  expect first.is_visible("walked home") and first.count(css(".rewritten")) == 0
+}
+
+test "a saved walk with a bend for something never noticed is set aside" {
+  tab = open_tab("/")
+  tab.click("Hurry home")
+  saved = tab.stored(:local, "the-long-way-home") else panic("nothing was saved")
+  tab.store(:local, "the-long-way-home", saved.replace(`"bends":["message"]`, `"bends":["dog"]`))
+  tab.reload()
+  expect tab.is_visible("walked home")
+}
+
+test "the walk goes on when the browser can't save it" {
+  tab = open_tab("/")
+  tab.set_storage_full(true)
+  go_the_short_way(tab)
+  fold_up(tab)
+  expect story(tab) == short_way
+}
+
+test "clicking about at random breaks nothing" {
+  set_time_limit(2m)
+  open_tab("/").run_random_steps(80)
+}

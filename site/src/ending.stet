@@ -14,6 +14,8 @@ pub view Beginning() {
 }
 
 pub view Ending() {
+  live others = session.evenings.filter(evening => evening != sentence(session.walk))
+
   <section class="ending">
     <div class="row">
       <button on.click={copy_sentence()}><Icon name={icons.clipboard}/>"Copy the sentence"</button>
@@ -22,6 +24,12 @@ pub view Ending() {
         "Walk it again"
       </button>
     </div>
+    if not @others.is_empty() {
+      <h2>"On other evenings"</h2>
+      <ul>
+        for evening in @others { <li>{evening}</li> }
+      </ul>
+    }
   </section>
 }
 

@@ -1,5 +1,6 @@
 // The reader's side of the walk: which passages are open, and how opening them moves the walker.
 // A request that no longer makes sense, as from a tab that's out of date, does nothing.
+import json { Json }
 import ./matters { Choice, Matter }
 import ./outline { Passage, Topic, crossroads, notices, passage_at }
 import ./walk { Walk }
@@ -11,6 +12,8 @@ pub type Reading {
   pub readonly seen: Set<Passage>,
 }
   claim every passage in @opened { @seen.has(passage) }
+
+pub Reading is Json
 
 pub fn Reading.new() -> Reading { Reading { walk: Walk(), opened: Set(), seen: Set() } }
 

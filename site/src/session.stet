@@ -1,4 +1,6 @@
 // The page's state, and all that the reader can do to it.
+import storage
+import ./journal { Journal }
 import ./matters { Choice, Matter }
 import ./outline { Passage, crossroads, passage_at }
 import ./reading { Reading }
@@ -7,7 +9,10 @@ import ./walk { Walk }
 // What the reader's last step did to the story.
 pub type News = nothing | hurried_past(List<Matter>) | decided
 
-pub var reading = Reading()
+live saved = storage.slot("the-long-way-home", Journal {}, on.outside_change: forget_changes())
+
+pub live reading = @saved.value.reading
+pub live evenings = @saved.value.evenings
 pub live walk = @reading.walk
 pub live is_ended = @walk.is_home() and @reading.is_folded()
 pub var news = News.nothing
@@ -41,14 +46,14 @@ pub action fold() {
   skip if running
 
   await sleep(900ms)
-  @reading.fold()
+  @saved.change(journal => journal.reading.fold())
   forget_changes()
   Window.focus("ending")
 }
 
 pub fn start_over() {
   fold.stop()
-  @reading = Reading()
+  @saved.change(journal => journal.start_over())
   forget_changes()
   Window.focus("sheet")
 }
@@ -61,7 +66,7 @@ fn forget_changes() {
 fn take_step(step: pure fn(edit Reading)) {
   fold.stop()
   before = copy @walk
-  step(edit @reading)
+  @saved.change(journal => step(edit journal.reading))
   @news = what_changed(before, @walk)
   if @news != :nothing { @earlier = before }
 }

@@ -1,4 +1,5 @@
 // What has happened on the walk: what was noticed, what was decided, and how the lane has grown.
+import json { Json }
 import ./matters { Choice, Matter, village_stops }
 
 // How a matter stood when the story had got as far as some stop.
@@ -32,6 +33,8 @@ pub type Walk {
       @position <= latest_stop(@bends, matter)
     }
   }
+
+pub Walk is Json
 
 fn latest_stop(bends: [Matter], matter: Matter) -> Int {
   bend = bends.find_last_where(other => other == matter) else return matter.place
