@@ -7,7 +7,7 @@
 
 .scene {
   --late: calc(var(--dusk) * 1%);
-  --shade: #101b52 calc(var(--dusk) * (var(--dusk) + 25) * 0.0053%);
+  --shade: #101b52 calc(var(--dusk) * (var(--dusk) + 25) * 0.0047%);
   transition: --dusk 2.5s;
 }
 
@@ -23,7 +23,7 @@
   stroke-linejoin: round;
 }
 
-.zenith { stop-color: color-mix(in oklch, #7fa8b8, #0d1233 var(--late)) }
+.zenith { stop-color: color-mix(in oklch, #5f8fb0, #0d1233 var(--late)) }
 .midsky { stop-color: color-mix(in oklch, #f5d5a0, #272c5a var(--late)) }
 .horizon { stop-color: color-mix(in oklch, #f7a668, #66506e var(--late)) }
 .stars { fill: #fff6dc; opacity: calc((var(--dusk) - 40) / 60) }
@@ -52,7 +52,7 @@
 .ripple { --paint: #e6f1e4; --width: 1.5 }
 .road { --paint: #6d6660 }
 .road-marks { --paint: #d9cfb8; --width: 2; stroke-dasharray: 22 26 }
-.lane { --paint: #fbe9bf; --shade: #3c4478 calc(var(--dusk) * 0.5%) }
+.lane { --paint: #fbe9bf; --shade: #59629e calc(var(--dusk) * 0.45%) }
 .lane-edge { --paint: #b99b63 }
 .shadow { --paint: #23301e; opacity: 0.2 }
 .leaves-0 { --paint: #c8672f }
@@ -87,7 +87,7 @@
 .glass { --paint: #4a5568; transition: fill 1s 1s }
 .bars { --paint: #fbf0da; --width: 1.5 }
 .halo { opacity: 0; transition: opacity 1s 1s; pointer-events: none }
-.lit .halo { opacity: 0.8 }
+.lit .halo { opacity: 0.55 }
 .lit .glass { fill: #ffd56b }
 
 .found { animation: arrive 1.2s }
@@ -105,7 +105,7 @@
 .waiting .beacon { opacity: 0.75; animation: beckon 2s ease-in-out infinite alternate }
 .stop:hover .beacon, .stop:focus-visible .beacon { opacity: 1; animation: none }
 .stop:focus-visible .beacon { stroke: #fff; stroke-width: 4 }
-.echo { --shade: #101b52 calc(var(--dusk) * 0.3%) }
+.echo, .house { --shade: #101b52 calc(var(--dusk) * 0.3%) }
 
 /* The walker stays bright enough to find in the dark. */
 .walker { --shade: #151c42 calc(var(--dusk) * 0.2%); pointer-events: none }

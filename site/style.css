@@ -34,7 +34,7 @@ body {
   z-index: 1;
   order: -1;
   height: 100dvh;
-  overflow: hidden;
+  overflow: clip;
 }
 
 .scene {
@@ -89,7 +89,12 @@ h1 {
 /* On a narrow screen the picture is a strip along the top, which pans to follow the walker. */
 @media (max-width: 860px) and (orientation: portrait) {
   :root {
-    --strip: 32dvh;
+    --strip: 27dvh;
+  }
+
+  /* While the story is one short sentence, there's room to see all the way home. */
+  :root:not(:has(.fold, .ending)) {
+    --strip: min(52dvh, 120vw);
   }
 
   .page {
@@ -102,7 +107,7 @@ h1 {
 
   .scene {
     height: auto;
-    translate: 0 clamp(var(--strip) - 100%, var(--strip) * 0.72 - var(--focus), 0px);
+    translate: 0 clamp(var(--strip) - 100%, var(--strip) * 0.68 - var(--focus), 0px);
   }
 
   .page > main {

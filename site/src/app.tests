@@ -261,3 +261,12 @@ test "clicking about at random breaks nothing" {
   set_time_limit(2m)
   open_tab("/").run_random_steps(80)
 }
+
+test "the deepest passage fits a phone, with everything being avoided at once" {
+  set_time_limit(2m)
+  tab = open_tab("/")
+  tab.resize(360, 740)
+  click_all(tab, ["Go to the allotments", "Plot Nine", "crossed the mill bridge"])
+  click_all(tab, ["a black and white dog", "came to a green gate", "a neighbor", "Face Mrs. Okoro"])
+  expect tab.count(css(".avoided button")) == 4 and not tab.overflows_horizontally(css("html"))
+}

@@ -58,8 +58,61 @@
   background: color-mix(in srgb, var(--rust) 10%, var(--raised));
 }
 
+/* It's kept away from where "Go home" was, so that a double click doesn't fold the ending unread. */
+.moves:has(.fold-up) {
+  margin-left: 0;
+}
+
 .moves .fold-up {
   border-color: var(--rust);
   background: var(--rust);
   color: var(--paper);
+}
+
+/* On a phone the bar keeps to one row, and what's avoided scrolls sideways. */
+@media (max-width: 560px), (max-height: 560px) {
+  .controls {
+    padding-block: 0.45rem 0.6rem;
+  }
+
+  [role="status"] {
+    margin-bottom: 0.35rem;
+    font-size: 0.95rem;
+    line-height: 1.25;
+  }
+
+  .bar,
+  .avoided,
+  .moves {
+    flex-wrap: nowrap;
+    gap: 0.3rem;
+  }
+
+  .avoided {
+    min-width: 0;
+    overflow-x: auto;
+    padding-right: 1.2rem;
+    scrollbar-width: none;
+    mask: linear-gradient(to left, transparent, #000 1.2rem);
+  }
+
+  .avoided span {
+    font-size: 0.62rem;
+    letter-spacing: 0.06em;
+  }
+
+  .moves,
+  .avoided > * {
+    flex: none;
+  }
+
+  .avoided button,
+  .controls .moves button {
+    padding-inline: 0.55rem;
+    font-size: 0.9rem;
+  }
+
+  .moves :global(svg) {
+    display: none;
+  }
 }

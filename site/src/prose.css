@@ -16,8 +16,9 @@
   position: absolute;
   inset: 0 0 auto;
   margin: 0;
-  padding: 1.4rem 9% 3rem;
-  background: linear-gradient(#101b52a0, #101b5270 55%, transparent);
+  padding: 1.4rem 9% 7rem;
+  background: linear-gradient(#101b5280, #101b5250 35%, #101b5218 70%, transparent);
+  text-shadow: 0 0 0.6em #101b5290;
   color: #fff8ea;
   font-size: clamp(0.9rem, 1.25vw, 1.2rem);
   font-style: italic;
@@ -63,6 +64,11 @@
 .phrase:hover {
   color: var(--rust);
   background: color-mix(in srgb, var(--rust) 10%, transparent);
+}
+
+.ended .phrase:not(:hover) {
+  color: inherit;
+  text-decoration: underline solid var(--rule) 1px;
 }
 
 .phrase:focus-visible {
@@ -148,6 +154,23 @@
 .outcome {
   margin: 0.7rem 0 0;
   animation: appear 0.9s ease-out;
+}
+
+@media (max-width: 560px), (max-height: 560px) {
+  .fold {
+    font-size: 1.06rem;
+    line-height: 1.45;
+  }
+
+  .fold,
+  .phrase,
+  .choices button {
+    scroll-margin: calc(var(--strip, 0px) + 2rem) 0 7rem;
+  }
+
+  .choices button {
+    padding-block: 0.3rem;
+  }
 }
 
 /* This can't be a transform, which would throw off a scroll to a passage inside it. */

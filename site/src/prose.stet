@@ -19,19 +19,20 @@ pub view Story() {
 // away.
 pub view Synopsis() {
   tale = Passage.topic(:tale)
+  changes = rewritten(tale)
 
   <p class="synopsis">
     for index, piece in telling.details(tale, session.walk) key "{index} {piece.text()}" {
-      <span class.changed={piece is :phrase(_, _, _) and is_rewritten(piece, tale)}>
-        {piece.text()}
-      </span>
+      <span class.changed={piece is :phrase(_, _, _) and changes.has(piece)}>{piece.text()}</span>
     }
   </p>
 }
 
 view Details(passage: Passage) {
+  live changes = rewritten(passage)
+
   for index, piece in telling.details(passage, session.walk) key piece_key(index, piece) {
-    is_new = is_rewritten(piece, passage)
+    is_new = @changes.has(piece)
     match piece {
       :words(words) => <span class.rewritten={is_new}>{words}</span>
       :phrase(inner, words, punctuation) => {
@@ -98,7 +99,10 @@ fn piece_key(index: Int, piece: Piece) -> Text {
   }
 }
 
-fn is_rewritten(piece: Piece, within: Passage) -> Bool {
-  earlier = session.earlier else return false
-  within.exists(earlier) and not telling.details(within, earlier).has(piece)
+// The pieces of a passage that the last decision, or the last hurry, has changed.
+fn rewritten(passage: Passage) -> List<Piece> {
+  earlier = session.earlier else return []
+  if not passage.exists(earlier) { return [] }
+  before = Set.of(telling.details(passage, earlier))
+  telling.details(passage, session.walk).filter(piece => not before.has(piece))
 }

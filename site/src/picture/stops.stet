@@ -59,7 +59,7 @@ view Echo(matter: Matter, is_last: Bool) {
     }
     :dog => {
       <g transform="translate(0 -14) scale(0.65)"><Arch/></g>
-      if @choice is none { <g transform="translate(0 -20)"><Dog/></g> }
+      if not session.walk.decisions.has(:dog) { <g transform="translate(0 -20)"><Dog/></g> }
     }
     :garden => <BeanPoles is_tended={@choice == :sign}/>
     :message => {

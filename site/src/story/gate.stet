@@ -11,7 +11,7 @@ pub const gate = Script {
   ],
   details: [
     always("""
-      It belongs to the last cottage in the village, and I found it hanging by [hinge]. Behind it
+      It belongs to the first cottage you come to, and I found it hanging by [hinge]. Behind it
       stood a pear tree with more fruit than sense. There was a ladder in the tree, and on the
       ladder was [neighbor].
       """),
@@ -26,7 +26,7 @@ pub const hinge = Script {
       He put it on top of the gatepost, in its paper bag, under a stone, so as not to lose it.
       """),
     when(:did(:mend_gate), "It turned out to be exactly the right size."),
-    when(:did_not(:mend_gate), "The stone had moss on it."),
+    when(:did_not(:mend_gate), "There was lichen on the stone."),
   ],
 }
 
