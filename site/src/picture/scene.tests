@@ -1,4 +1,5 @@
 import test_tabs { BrowserTab, css, open_tab, wait }
+import ../helpers { click_all }
 
 with test_tabs
 
@@ -41,10 +42,6 @@ test "the house lights up when the walker is home" {
   tab.click("Go home")
   wait(5s)
   expect tab.count(css(".house .lit")) == 3 and spot(tab, ".walker") == spot(tab, ".house")
-}
-
-fn click_all(tab: BrowserTab, labels: [Str]) {
-  for label in labels { tab.click(label) }
 }
 
 test "figures appear as the reader lingers on them" {
@@ -90,4 +87,13 @@ test "each bend shows what it brought round, and only the stops where something 
   click_all(tab, ["Sign for another year", "Go to bend 2"])
   expect tab.count(css(".waiting")) == 1 and tab.is_visible("Just listen")
   expect tab.count(css(".echo")) == 2
+}
+
+test "with reduced motion, the walker and the lane are in place at once" {
+  set_time_limit(2m)
+  tab = open_tab("/")
+  tab.set_reduced_motion(true)
+  click_all(tab, ["Hurry home", "Hurry home"])
+  wait(100ms)
+  expect spot(tab, ".house") == "336.0 324.0" and spot(tab, ".walker") == "420.0 361.8"
 }
