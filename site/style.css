@@ -86,6 +86,13 @@ h1 {
   text-transform: uppercase;
 }
 
+/* How far down the picture the walker is. It changes every frame, so nothing inherits it. */
+@property --focus {
+  syntax: "<percentage>";
+  inherits: false;
+  initial-value: 100%;
+}
+
 /* On a narrow screen the picture is a strip along the top, which pans to follow the walker. */
 @media (max-width: 860px) and (orientation: portrait) {
   :root {

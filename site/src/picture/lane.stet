@@ -71,13 +71,20 @@ pub fn Lane.outline(self, breadth: F64) -> Text {
     part = F64(sample - stretch * samples_per_stretch) / F64(samples_per_stretch)
     (here, ahead) = (@along(stretch, part), @along(stretch, part + 0.01))
     (run, rise) = (ahead.x - here.x, (ahead.y - here.y) * 2.0)
-    half = breadth * here.scale() * here.scale() / max((run * run + rise * rise).sqrt(), 0.0001)
+    narrowing = here.scale() * here.scale() * @crowding(F64(stretch) + part)
+    half = breadth * narrowing / max((run * run + rise * rise).sqrt(), 0.0001)
     (across, up) = (rise * half, run * half * -0.5)
     left.push("{(here.x + across).to_fixed(1)} {(here.y + up).to_fixed(1)}")
     right.push("{(here.x - across).to_fixed(1)} {(here.y - up).to_fixed(1)}")
   }
 
   "M {(left + right.reversed()).join(" L ")} Z"
+}
+
+// When there are very many bends, the lane thins as it leaves the village so that they stay apart.
+fn Lane.crowding(self, index: F64) -> F64 {
+  thinnest = min(1.0, 14.0 / F64(@points.size - village.size))
+  thinnest + (1.0 - thinnest) * (F64(village.size - 1) - index).clamp(0.0, 1.0)
 }
 
 fn Lane.point(self, index: Int) -> Point { @points[index.clamp(0, @points.size - 1)] }

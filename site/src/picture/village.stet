@@ -44,7 +44,7 @@ pub view GreenGate() {
 
 pub view MillBridge(is_dog_following: Bool) {
   if has_seen(:river) { <At x={344.0} y={598.0} is_found={true}><Heron/></At> }
-  <path class="meadow" d="M -60 690 H 110 q 14 14 -10 20 Q 40 722 -60 734 Z"/>
+  <path class="meadow" d="M -400 716 L 40 684 L 110 690 q 14 14 -10 20 Q 0 728 -400 716 Z"/>
   <At x={84.0} y={696.0}><Mill is_lit={did(:sit) or did(:give)}/></At>
   <At x={248.0} y={643.0}><Arch/></At>
   if has_seen(:dog) {
