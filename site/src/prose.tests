@@ -23,6 +23,7 @@ test "a gate, a neighbor, and a decision that rewrites the summaries around it" 
     "a neighbor who understood about hinges",
     "a letter I ended up answering with a stone",
   ]
+  expect tab.texts(css(".synopsis .changed")) == ["took the lane, mended a neighbor’s gate,"]
   expect tab.has_text(css(".outcome"), "That’s a very nice letter")
 }
 

@@ -124,3 +124,13 @@ test "from any reading, facing what's left leads home to one changed sentence" (
   expect folded != sentence(Walk()) and folded.contains("came home")
   expect folded.replace("Mrs.", "Mrs").find('.') == folded.replace("Mrs.", "Mrs").size - 1
 }
+
+test "a first decision draws the walker to it, but never past something else" {
+  var reading = after_opening([:stile, :phone, :lane, :gate, :neighbor])
+  reading.choose(:call)
+  expect reading.walk.position == 1 and reading.walk.bends.is_empty()
+
+  reading = after_opening([:stile, :phone, :bus])
+  reading.choose(:call)
+  expect reading.walk.position == 4
+}

@@ -1,5 +1,5 @@
 import test_tabs { BrowserTab, css, open_tab, wait }
-import ../helpers { click_all }
+import ../helpers { click_all, go_the_short_way }
 
 with test_tabs
 
@@ -96,4 +96,37 @@ test "with reduced motion, the walker and the lane are in place at once" {
   click_all(tab, ["Hurry home", "Hurry home"])
   wait(100ms)
   expect spot(tab, ".house") == "336.0 324.0" and spot(tab, ".walker") == "420.0 361.8"
+}
+
+// Which way the drawn lane swings, in order, going up the hill along one of its edges.
+fn swings(tab: BrowserTab) -> List<Str> {
+  outline = tab.attribute(css(".lane"), "d") else panic("the lane has no outline")
+  numbers = outline.words().list().filter_map(word => word.to_float())
+  var sides = List<Str>()
+  for point in numbers[..numbers.size / 2].chunks(2) {
+    if point[1] > 445.0 or (point[0] - 336.0).abs() < 40.0 { continue }
+    side = if point[0] < 336.0 { "left" } else { "right" }
+    if sides.last() != side { sides.push(side) }
+  }
+
+  sides
+}
+
+test "the drawn lane swings once for each bend in the story" {
+  tab = open_tab("/")
+  expect swings(tab).is_empty()
+  click_all(tab, ["Hurry home", "Hurry home", "Hurry home"])
+  wait(6s)
+  expect swings(tab) == ["left", "right", "left"]
+  expect tab.count(css(".echo")) == 3 and tab.count(css(".echo .signal")) == 1
+}
+
+test "the picture shows what became of the garden, and a light for Nell if she's coming" {
+  tab = open_tab("/")
+  click_all(tab, ["Go to the allotments", "Plot Nine", "Face Plot Nine", "Sign for another year"])
+  expect tab.count(css(".vine")) == 3 and tab.count(css(".finches")) == 0
+  tab.click("Leave it all to the finches")
+  expect tab.count(css(".vine")) == 0 and tab.count(css(".finches")) == 1
+  go_the_short_way(tab)
+  expect tab.count(css(".house .lit")) == 4 and tab.count(css(".signal")) == 0
 }
