@@ -28,10 +28,9 @@ pub type Walk {
   claim every matter in @bends { @noticed.has(matter) }
   claim every matter, choice in @decisions { choice.matter == matter and @noticed.has(matter) }
   // Whatever the walker is avoiding is never behind them, so nobody gets home with it unresolved.
-  claim every matter: Matter {
-    if @noticed.has(matter) and not @decisions.has(matter) {
-      @position <= latest_stop(@bends, matter)
-    }
+  // allow(slow-guard): There are only four matters, so this is at most four passes over the bends.
+  claim every matter in @noticed {
+    @decisions.has(matter) or @position <= latest_stop(@bends, matter)
   }
 
 pub Walk is Json

@@ -53,3 +53,11 @@ test "a decision made at a bend is only known from that bend on" {
   expect walk.standing(:dog, 2) == :put_off and walk.standing(:dog, 4) == :put_off
   expect walk.standing(:dog, 5) == :settled(:whistle)
 }
+
+test "a saved walk that's home with something unresolved can't be read" {
+  var walk = Walk()
+  walk.go(4)
+  saved = json.encode(walk)
+  expect json.try_decode<Walk>(saved) == walk
+  expect json.try_decode<Walk>(saved.replace(`"position":4`, `"position":5`)) is none
+}
