@@ -78,6 +78,7 @@ proof fn ends_within(inner: Passage, outer: Passage, depth: Size, walk: Walk) {
   claim outer.exists(walk) and inner.last_stop(walk) <= outer.last_stop(walk)
 
   if inner != outer and inner.parent() is some(parent) {
+    // Each step outward ends no earlier, so the same is true of any number of steps.
     a_passage_ends_within_its_parent(inner, parent, walk)
     ends_within(parent, outer, depth - 1, walk)
   }
