@@ -43,6 +43,40 @@ pub fn holds(fact: Fact, known: Known) -> Bool {
   }
 }
 
+// What the facts mean, in terms of what the walker did. The other proofs take `holds` at its word.
+pub proof fn facts_mean_what_they_say(walk: Walk, stop: Int) {
+  spec known = walk.known_at(stop)
+  claim every choice: Choice {
+    holds(:did(choice), known) == was_done(choice, walk, stop)
+      and holds(:did_not(choice), known) != was_done(choice, walk, stop)
+  }
+
+  claim every matter: Matter {
+    holds(:undecided(matter), known) != was_decided(matter, walk, stop)
+      and holds(:put_off(matter), known) == was_put_off(matter, walk, stop)
+      and holds(:untouched(matter), known)
+        != (was_decided(matter, walk, stop) or was_put_off(matter, walk, stop))
+  }
+
+  claim holds(:astray, known) == any matter: Matter { was_put_off(matter, walk, stop) }
+  claim holds(:on_course, known) != holds(:astray, known)
+}
+
+// A decision is made the last time that the lane comes to its matter.
+spec fn was_decided(matter: Matter, walk: Walk, stop: Int) -> Bool {
+  walk.decisions.has(matter)
+    and matter.place <= stop
+    and every number, other in walk.bends { other != matter or village_stops + number <= stop }
+}
+
+spec fn was_done(choice: Choice, walk: Walk, stop: Int) -> Bool {
+  was_decided(choice.matter, walk, stop) and walk.decisions.get(choice.matter) == choice
+}
+
+spec fn was_put_off(matter: Matter, walk: Walk, stop: Int) -> Bool {
+  walk.bends.has(matter) and matter.place <= stop and not was_decided(matter, walk, stop)
+}
+
 pub fn true_lines(lines: [Line], known: Known) -> List<Line> {
   claim every line in result {
     every fact in line.facts { holds(fact, known) }

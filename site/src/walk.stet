@@ -36,6 +36,14 @@ pub type Walk {
 pub Walk is Json
 
 fn latest_stop(bends: [Matter], matter: Matter) -> Int {
+  claim if bends.has(matter) {
+    village_stops <= result < village_stops + bends.size and bends[result - village_stops] == matter
+  } else {
+    result == matter.place
+  }
+
+  claim every number, other in bends { other != matter or village_stops + number <= result }
+
   bend = bends.find_last_where(other => other == matter) else return matter.place
   village_stops + bend
 }
