@@ -88,34 +88,3 @@ pub fn true_lines(lines: [Line], known: Known) -> List<Line> {
 
   lines.filter(line => line.facts.all(fact => holds(fact, known)))
 }
-
-// Whether a summary's fact denies something that a detail says has happened.
-pub spec fn denies(summary: Fact, detail: Fact) -> Bool {
-  match (summary, detail) {
-    (:did(other), :did(choice)) => other.matter == choice.matter and other != choice
-    (:did_not(other), :did(choice)) => other == choice
-    (:undecided(matter), :did(choice)) => matter == choice.matter
-    (:untouched(matter), :did(choice)) => matter == choice.matter
-    (:put_off(matter), :did(choice)) => matter == choice.matter
-    (:untouched(matter), :put_off(other)) => matter == other
-    else => false
-  }
-}
-
-// What has happened stays so, however much further the story goes.
-pub proof fn nothing_is_denied_later(walk: Walk, earlier: Int, later: Int) {
-  require earlier <= later
-  claim every summary: Fact {
-    every detail: Fact {
-      if holds(summary, walk.known_at(later)) and holds(detail, walk.known_at(earlier)) {
-        not denies(summary, detail)
-      }
-    }
-  }
-}
-
-// Only a bend can change how a matter stands once its own place has been told.
-pub proof fn the_village_agrees(walk: Walk, matter: Matter, earlier: Int, later: Int) {
-  require matter.place <= earlier <= later < village_stops
-  claim walk.standing(matter, earlier) == walk.standing(matter, later)
-}

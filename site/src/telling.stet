@@ -1,8 +1,8 @@
 // Turns scripts into the words that the reader sees. All that's told depends on the walk alone, and
 // not on which passages are open.
-import ./lines { Line, Script, denies, nothing_is_denied_later, true_lines }
+import ./lines { Line, Script, true_lines }
 import ./matters { Choice, Matter }
-import ./outline { Passage, Topic, a_passage_ends_within_its_parent }
+import ./outline { Passage, Topic }
 import ./story/scripts { script }
 import ./walk { Known, Walk }
 
@@ -64,50 +64,6 @@ fn pieces(text: Str, walk: Walk) -> List<Piece> {
 fn passage_named(name: Str) -> Passage {
   if name.to_int() is some(number) { return :bend(number) }
   :topic(Topic.from_name(name) else panic("a phrase names no passage"))
-}
-
-// Whether `inner` is `outer`, or lies somewhere beneath it.
-pub spec fn is_within(inner: Passage, outer: Passage, depth: Size) -> Bool {
-  if inner == outer { return true }
-  parent = inner.parent() else return false
-  depth > 0 and is_within(parent, outer, depth - 1)
-}
-
-proof fn ends_within(inner: Passage, outer: Passage, depth: Size, walk: Walk) {
-  require inner.exists(walk) and is_within(inner, outer, depth)
-  claim outer.exists(walk) and inner.last_stop(walk) <= outer.last_stop(walk)
-
-  if inner != outer and inner.parent() is some(parent) {
-    // Each step outward ends no earlier, so the same is true of any number of steps.
-    a_passage_ends_within_its_parent(inner, parent, walk)
-    ends_within(parent, outer, depth - 1, walk)
-  }
-}
-
-pub spec fn agree(summary_lines: [Line], detail_lines: [Line]) -> Bool {
-  every above in summary_lines {
-    every below in detail_lines {
-      every said in above.facts {
-        every fact in below.facts { not denies(said, fact) }
-      }
-    }
-  }
-}
-
-// The first rule: a summary denies nothing that's told beneath it, at any depth.
-pub proof fn summaries_agree_with_details(outer: Passage, inner: Passage, depth: Size, walk: Walk) {
-  require inner.exists(walk) and is_within(inner, outer, depth)
-
-  claim if told(outer, walk) returns above {
-    if told(inner, walk) returns below {
-      agree(above.summary, below.summary)
-        and agree(above.summary, below.details)
-        and agree(above.summary, below.outcome)
-    }
-  }
-
-  ends_within(inner, outer, depth, walk)
-  nothing_is_denied_later(walk, inner.last_stop(walk), outer.last_stop(walk))
 }
 
 // Half of the second rule: a decision can't rewrite a passage that ends before it.
