@@ -1,4 +1,5 @@
 import ../matters { Choice }
+import ./cues { facts_in }
 
 const some_bends: List<Matter> = [:message, :dog, :message]
 
@@ -18,4 +19,41 @@ test "only a matter's last bend can tell how it was decided" {
   })
 
   expect tells_choice == [false, false, true]
+}
+
+// Each matter comes round five times, which is enough to use every sighting and every excuse.
+fn many_bends() -> List<Matter> { List.filled_by(20, number => Matter.all[number % 4]) }
+
+fn expect_facts_to_match_words(whole: Script, brought_round: Matter? = none) {
+  for line in whole.summary + whole.details + whole.outcome {
+    // The text is on both sides so that a failure shows which line it is.
+    expect (line.text, Set.of(line.facts)) == (line.text, facts_in(line.text, brought_round))
+  }
+}
+
+test "every line carries just the facts that its words tell" {
+  for bends in [[], many_bends()] {
+    for topic in Topic.all { expect_facts_to_match_words(script(:topic(topic), bends)) }
+    for number, matter in bends {
+      expect_facts_to_match_words(script(:bend(number), bends), brought_round: matter)
+    }
+  }
+}
+
+test "a bend's summary and its details are about the matter that it brought round" {
+  signs: List<List<Str>> = [
+    ["gate", "Mrs. Okoro"],
+    ["bridge", "Tom"],
+    ["Plot Nine", "pencil", "poles"],
+    ["stile", "message", "My pocket"],
+  ]
+
+  bends = many_bends()
+  for number, matter in bends {
+    whole = script(:bend(number), bends)
+    for text in [whole.summary[0].text, whole.details[0].text] {
+      named = Matter.all.filter(it => signs[Int(it)].any(sign => text.contains(sign)))
+      expect (text, named) == (text, [matter])
+    }
+  }
 }
