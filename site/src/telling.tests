@@ -1,5 +1,6 @@
 import ./lines { Fact }
 import ./outline { crossroads }
+import ./story/cues { facts_in }
 
 // A walk on which the `late` matters were hurried past once, before the choices were made.
 fn walk_with(choices: [Choice], late: [Matter] = []) -> Walk {
@@ -98,6 +99,82 @@ test "on every walk, each deed in a summary is told again beneath it" {
       expect deeds_in(lines.summary).all(deed => deeds.has(deed))
       if passage.parent() is some(parent) { told_beneath.get_or_insert(parent, []).extend(deeds) }
     }
+  }
+}
+
+// Reads the words alone, as the page would show them, and remembers each text that it has read.
+type Reader { read_before: Map<(Text, Matter?), List<Fact>> = Map() }
+
+fn Reader.facts(edit self, text: Str, passage: Passage, walk: Walk) -> List<Fact> {
+  matter: Matter? = if passage is :bend(number) { walk.bends[number] } else { none }
+  key = (Text(text), matter)
+  if not @read_before.has(key) { @read_before[key] = facts_in(text, matter).keys() }
+  @read_before[key]
+}
+
+// Returns all that's told by the passage and beneath it.
+fn Reader.check(edit self, passage: Passage, walk: Walk) -> List<Fact> {
+  var beneath = @facts(outcome(passage, walk), passage, walk)
+  for piece in details(passage, walk) {
+    match piece {
+      :words(words) => beneath += @facts(words, passage, walk)
+      :phrase(inner, words, _) => {
+        expect words == summary(inner, walk) and not words.is_empty()
+        beneath += @check(inner, walk)
+      }
+    }
+  }
+
+  said = @facts(summary(passage, walk), passage, walk)
+  for fact in said {
+    expect (passage, fact, is_borne_out(fact, beneath)) == (passage, fact, true)
+  }
+
+  said + beneath
+}
+
+fn is_borne_out(said: Fact, beneath: [Fact]) -> Bool {
+  settled = beneath.filter_map(fact => if fact is :did(choice) { choice.matter } else { none })
+  match said {
+    :did(choice) => beneath.has(said) and not beneath.has(:did_not(choice))
+    :did_not(choice) => not beneath.has(:did(choice))
+    :undecided(matter) => not settled.has(matter)
+    :untouched(matter) => not settled.has(matter) and not beneath.has(:put_off(matter))
+    :put_off(matter) => not settled.has(matter) and beneath.has(said)
+    :astray => beneath.any(fact => fact is :put_off(_))
+    :on_course => not beneath.any(fact => fact is :put_off(_) | :astray)
+  }
+}
+
+fn Reader.check_story(edit self, walk: Walk) {
+  told = Set.of(@check(:topic(:tale), walk))
+  expect Set.of(Choice.all.filter(it => told.has(:did(it)))) == Set.of(walk.decisions.values())
+  expect Set.of(Matter.all.filter(it => told.has(:put_off(it)))) == Set.of(walk.bends)
+}
+
+test "on every walk, the words tell just what was done, and each summary's are borne out" {
+  set_time_limit(5m)
+  var reader = Reader {}
+  for walk in every_walk() { reader.check_story(walk) }
+}
+
+type Move = go(u8) | hurry | notice(Matter) | decide(Choice)
+type Moves = List<Move> where it.size <= 40
+
+test "the words hold up when matters come round again and again, in any order" (moves: Moves) {
+  var walk = Walk(), reader = Reader {}
+  for move in moves {
+    match move {
+      :go(stop) => walk.go(Int(stop) % (walk.home() + 1))
+      :hurry => walk.go(walk.home())
+      :notice(matter) => {
+        walk.go(0)
+        walk.notice(matter)
+      }
+      :decide(choice) => if walk.noticed.has(choice.matter) { walk.decide(choice) }
+    }
+
+    reader.check_story(walk)
   }
 }
 
