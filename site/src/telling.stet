@@ -1,7 +1,6 @@
 // Turns scripts into the words that the reader sees. All that's told depends on the walk alone, and
 // not on which passages are open.
 import ./lines { Line, Script, true_lines }
-import ./matters { Choice, Matter }
 import ./outline { Passage, Topic }
 import ./story/scripts { script }
 import ./walk { Known, Walk }
@@ -64,22 +63,4 @@ fn pieces(text: Str, walk: Walk) -> List<Piece> {
 fn passage_named(name: Str) -> Passage {
   if name.to_int() is some(number) { return :bend(number) }
   :topic(Topic.from_name(name) else panic("a phrase names no passage"))
-}
-
-// Half of the second rule: a decision can't rewrite a passage that ends before it.
-pub proof fn later_decisions_change_nothing(passage: Passage, before: Walk, after: Walk) {
-  require passage.exists(before) and identical(after.bends, before.bends)
-  require every matter: Matter {
-    before.stop_of(matter) > passage.last_stop(before)
-      or after.decisions.get(matter) == before.decisions.get(matter)
-  }
-
-  claim if told(passage, before) returns was {
-    if told(passage, after) returns now { now == was }
-  }
-
-  prove identical(
-    after.known_at(passage.last_stop(after)),
-    before.known_at(passage.last_stop(before)),
-  )
 }

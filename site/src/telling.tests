@@ -1,4 +1,5 @@
 import ./lines { Fact }
+import ./matters { Choice, Matter }
 import ./outline { crossroads }
 import ./story/cues { facts_in }
 

@@ -13,7 +13,9 @@ fn cues(fact: Fact) -> List<Str> {
 
     :untouched(:neighbor) => ["came to a green gate", "=a neighbor", "letter I had never answered"]
     :untouched(:dog) => [
-      "=crossed the mill bridge", "a black and white dog", "=what she was there for",
+      "=crossed the mill bridge",
+      "a black and white dog",
+      "=what she was there for",
     ]
     :untouched(:garden) => ["=went along by the allotments", "a card from the committee"]
     :untouched(:message) => ["did not listen to my sister", "=one new message"]
@@ -31,7 +33,9 @@ fn cues(fact: Fact) -> List<Str> {
       "too far to see a pencil", "rattle of dry pods",
     ]
     :put_off(:message) => [
-      "put off my sister’s message", "getting older", "a signal some other day",
+      "put off my sister’s message",
+      "getting older",
+      "a signal some other day",
       "never been a signal",
     ]
 
@@ -93,14 +97,21 @@ fn cues_of_deed(choice: Choice) -> List<Str> {
     ]
     :listen => ["listened to my sister twice", "not what I thought", "humming", "last five notes"]
     :write => [
-      "four words", "will never hear", "take down the clock", "Nell’s clock", "the stupid clock",
+      "four words",
+      "will never hear",
+      "take down the clock",
+      "Nell’s clock",
+      "the stupid clock",
     ]
   }
 }
 
 // What a bend says of whichever matter it has brought round, if the walker passes it again.
 const going_by: List<Str> = [
-  ", and I went by", "trick of the light", "I walked faster", "deal with it when I got home",
+  ", and I went by",
+  "trick of the light",
+  "I walked faster",
+  "deal with it when I got home",
 ]
 
 // A cue that begins with "=" has to be the whole text, since longer phrases begin the same way.
