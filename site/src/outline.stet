@@ -98,6 +98,12 @@ pub proof fn a_passage_ends_within_its_parent(passage: Passage, parent: Passage,
   claim parent.exists(walk) and passage.last_stop(walk) <= parent.last_stop(walk)
 }
 
+// So opening a phrase never takes the walker to somewhere outside the passage that it's in.
+pub proof fn a_passage_starts_within_its_parent(passage: Passage, parent: Passage, walk: Walk) {
+  require passage.exists(walk) and passage.parent() == parent
+  claim parent.first_stop(walk) <= passage.first_stop(walk) <= passage.last_stop(walk)
+}
+
 // The matter that the walker can no longer overlook once this passage has been read.
 pub table notices(passage: Passage) -> Matter? {
   :topic(:neighbor) => :neighbor

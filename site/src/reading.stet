@@ -3,7 +3,7 @@
 import json { Json }
 import ./matters { Choice, Matter }
 import ./outline { Passage, Topic, crossroads, notices, passage_at }
-import ./walk { Walk }
+import ./walk { Walk, bent_on_the_way, may_follow }
 
 pub type Reading {
   pub readonly walk: Walk,
@@ -12,6 +12,14 @@ pub type Reading {
   pub readonly seen: Set<Passage>,
 }
   claim every passage in @opened { @seen.has(passage) }
+  // These bind every method, including one that's added later.
+  claim every method { may_follow(old @walk, @walk) }
+  claim every method {
+    every passage in old @seen { @seen.has(passage) }
+  }
+  claim every method except [open] { identical(@walk.noticed, old @walk.noticed) }
+  claim every method except [choose] { identical(@walk.decisions, old @walk.decisions) }
+  claim every method except [open, walk_to, face] { @walk.bends == old @walk.bends }
 
 pub Reading is Json
 
@@ -20,8 +28,20 @@ pub fn Reading.new() -> Reading { Reading { walk: Walk(), opened: Set(), seen: S
 // Opening a passage for the first time takes the walker there. After that it's only remembering.
 pub fn Reading.open(edit self, passage: Passage) {
   spec before = old self
-  claim if before.seen.has(passage) { identical(@walk, before.walk) }
-  claim identical(@walk.decisions, before.walk.decisions)
+  claim if passage.exists(before.walk) and not before.seen.has(passage) {
+    @walk.position == passage.first_stop(before.walk)
+      and bent_on_the_way(@walk.position, before.walk, @walk)
+  } else {
+    identical(@walk, before.walk)
+  }
+
+  // The walker notices just what this passage shows.
+  claim every matter: Matter {
+    @walk.noticed.has(matter)
+      == (before.walk.noticed.has(matter)
+        or (notices(passage) == matter and not before.seen.has(passage)))
+  }
+
   claim if passage.exists(before.walk) { @opened.has(passage) }
   claim every other: Passage {
     other == passage or @opened.has(other) == before.opened.has(other)
@@ -48,12 +68,26 @@ pub fn Reading.close(edit self, passage: Passage) {
 
 // Takes the walker to a stop, and opens the passage for wherever that turns out to be.
 pub fn Reading.walk_to(edit self, stop: Int) {
+  claim if 0 <= stop <= (old @walk).home() {
+    @walk.position == stop and bent_on_the_way(stop, old @walk, @walk)
+  } else {
+    identical(self, old self)
+  }
+
   if not 0 <= stop <= @walk.home() { return }
   @walk.go(stop)
   @show(passage_at(stop, @walk))
 }
 
 pub fn Reading.face(edit self, matter: Matter) {
+  spec before = old @walk
+  claim if before.is_avoiding(matter) {
+    @walk.position == @walk.stop_of(matter)
+      and bent_on_the_way(before.stop_of(matter), before, @walk)
+  } else {
+    identical(self, old self)
+  }
+
   if not @walk.is_avoiding(matter) { return }
   @walk.go(@walk.stop_of(matter))
   @show(crossroads(matter, @walk))
@@ -69,7 +103,6 @@ fn Reading.show(edit self, passage: Passage) {
 // The walker comes to where a first decision is made, unless that would mean hurrying past another.
 pub fn Reading.choose(edit self, choice: Choice) {
   spec before = old @walk
-  claim @walk.bends == before.bends
   claim if before.noticed.has(choice.matter) { @walk.decisions.get(choice.matter) == choice }
   claim every other: Matter {
     other == choice.matter or @walk.decisions.get(other) == before.decisions.get(other)
@@ -83,7 +116,11 @@ pub fn Reading.choose(edit self, choice: Choice) {
 
 // Closes just the phrases of the sentence itself, so each one reopens as it was left.
 pub fn Reading.fold(edit self) {
-  claim identical(@walk, old @walk) and @is_folded()
+  claim identical(self, Reading { ..old self, opened: @opened }) and @is_folded()
+  claim every passage: Passage {
+    @opened.has(passage)
+      == ((old @opened).has(passage) and passage.parent() != Passage.topic(:tale))
+  }
 
   for topic in Topic.all {
     if topic.parent == Topic.tale { @close(:topic(topic)) }

@@ -109,6 +109,22 @@ test "a passage changes only by deciding or hurrying past something at or before
   }
 }
 
+test "the walker has noticed just what the reader has been shown" (steps: Steps) {
+  var reading = after_opening([:lane, :allotments, :bridge, :gate])
+  var shown = Set.of([Matter.message])
+  for step in steps {
+    apply(edit reading, step)
+    for passage in phrases(reading).filter(it => reading.opened.has(it)) {
+      text = full_text(passage, reading.walk)
+      if text.contains("Mrs. Okoro, seventy-nine") { shown.add(:neighbor) }
+      if text.contains("Moss. My father’s dog.") { shown.add(:dog) }
+      if text.contains("put up the poles and sow his beans") { shown.add(:garden) }
+    }
+
+    expect reading.walk.noticed == shown and reading.walk.bends.all(matter => shown.has(matter))
+  }
+}
+
 test "from any reading, facing what's left leads home to one changed sentence" (steps: Steps) {
   var reading = after_opening([:lane, :bridge, :dog])
   for step in steps { apply(edit reading, step) }

@@ -32,8 +32,32 @@ pub type Walk {
   claim every matter in @noticed {
     @decisions.has(matter) or @position <= latest_stop(@bends, matter)
   }
+  // This binds every method, including one that's added later.
+  claim every method { may_follow(old self, self) }
 
 pub Walk is Json
+
+// The third rule: new bends are only for what was already noticed and unresolved, and is now behind
+// the walker. Nor is any bend lost, or any matter forgotten or reopened.
+pub spec fn may_follow(before: Walk, after: Walk) -> Bool {
+  after.bends.size >= before.bends.size
+    and after.bends[..before.bends.size] == before.bends
+    and (every matter in after.bends[before.bends.size..] {
+      before.noticed.has(matter)
+        and not before.decisions.has(matter)
+        and before.stop_of(matter) < after.position
+    })
+    and (every matter in before.noticed { after.noticed.has(matter) })
+    and every matter, _ in before.decisions { after.decisions.has(matter) }
+}
+
+// Whether each matter that was being avoided short of this stop got one bend, and no other got any.
+pub spec fn bent_on_the_way(stop: Int, before: Walk, after: Walk) -> Bool {
+  every matter: Matter {
+    after.bends.count(other => other == matter) - before.bends.count(other => other == matter)
+      == (if before.is_avoiding(matter) and before.stop_of(matter) < stop { 1 } else { 0 })
+  }
+}
 
 fn latest_stop(bends: [Matter], matter: Matter) -> Int {
   claim if bends.has(matter) {
@@ -99,18 +123,7 @@ pub fn Walk.go(edit self, stop: Int) {
   spec before = old self
   claim @position == stop
   claim identical(@noticed, old @noticed) and identical(@decisions, old @decisions)
-
-  // No bend is ever lost, and each new one is for a matter that was noticed and left unresolved.
-  claim @bends.size >= before.bends.size and @bends[..before.bends.size] == before.bends
-  claim every matter in @bends[before.bends.size..] {
-    before.noticed.has(matter) and not before.decisions.has(matter)
-  }
-
-  // Each such matter gets exactly one bend if it's hurried past, and otherwise none.
-  claim every matter: Matter {
-    @bends.count(other => other == matter) - before.bends.count(other => other == matter)
-      == (if before.is_avoiding(matter) and before.stop_of(matter) < stop { 1 } else { 0 })
-  }
+  claim bent_on_the_way(stop, before, self)
 
   // Hurrying past a matter changes nothing that's told before the place where it was waiting.
   claim every matter: Matter {
