@@ -25,6 +25,8 @@ pub type Walk {
   pub readonly position: Int,
 }
   claim 0 <= @position <= village_stops + @bends.size
+  // Every walk has something to resolve, so none can end with the sentence that it began with.
+  claim @noticed.has(:message)
   claim every matter in @bends { @noticed.has(matter) }
   claim every matter, choice in @decisions { choice.matter == matter and @noticed.has(matter) }
   // Whatever the walker is avoiding is never behind them, so nobody gets home with it unresolved.

@@ -61,3 +61,9 @@ test "a saved walk that's home with something unresolved can't be read" {
   expect json.try_decode<Walk>(saved) == walk
   expect json.try_decode<Walk>(saved.replace(`"position":4`, `"position":5`)) is none
 }
+
+test "a saved walk that never noticed the message can't be read, as it could end unchanged" {
+  saved = json.encode(Walk())
+  expect saved.contains(`"noticed":["message"]`)
+  expect json.try_decode<Walk>(saved.replace(`["message"]`, "[]")) is none
+}

@@ -1,18 +1,28 @@
 // The bends, each of which brings the walker round to something that was hurried past.
 import ../lines { Line, Script, always, when }
-import ../matters { Matter }
+import ../matters { Choice, Matter }
 import ./allotments
 import ./bridge
 import ./gate
 import ./stile
-import ./village { deeds }
+import ./village { deeds, has_line_for }
 
 pub fn hill(bends: [Matter]) -> Script {
+  claim every choice: Choice {
+    if bends.has(choice.matter) { has_line_for(choice, result.summary) }
+  }
+
   var summary: List<Line> = [always("went {count_bends(bends.size)} out of my way")]
   var details: List<Line> = [
     always("Above the stile the lane runs straight up to the house. It always has."),
   ]
   for number, matter in bends {
+    invariant every choice: Choice {
+      if bends.has(choice.matter) {
+        bends[number..].has(choice.matter) or has_line_for(choice, summary)
+      }
+    }
+
     details.push(always("{opening(number)} it [{number}]."))
     if not comes_round_again(bends, number) {
       summary.append(deeds(matter, adverb: if number == bends.size - 1 { "finally" } else { "" }))

@@ -1,6 +1,6 @@
 // The lane through the village, which sums up the gate, the bridge and the allotments.
 import ../lines { Line, Script, always, when }
-import ../matters { Matter }
+import ../matters { Choice, Matter }
 
 pub const lane = Script {
   summary: [when(:on_course, "took the lane"), when(:astray, "hurried up the lane")]
@@ -17,5 +17,13 @@ pub const lane = Script {
 
 // A clause for whatever was decided about a matter, to add to a summary.
 pub fn deeds(matter: Matter, adverb: Str = "") -> List<Line> {
+  claim every choice: Choice {
+    if choice.matter == matter { has_line_for(choice, result) }
+  }
+
   matter.choices().map(choice => when(:did(choice), ", {adverb} {choice.deed}"))
+}
+
+pub spec fn has_line_for(choice: Choice, lines: [Line]) -> Bool {
+  any line in lines { line.facts == [:did(choice)] }
 }
