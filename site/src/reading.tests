@@ -1,3 +1,4 @@
+import ./plain_sentence { plain_sentence }
 import ./telling { details, outcome, sentence, summary }
 
 type Few = Size where it < 64
@@ -125,20 +126,83 @@ test "the walker has noticed just what the reader has been shown" (steps: Steps)
   }
 }
 
-test "from any reading, facing what's left leads home to one changed sentence" (steps: Steps) {
+type Pick = Size where it < 3
+data Picks { neighbor: Pick, dog: Pick, garden: Pick, message: Pick }
+
+test "from any reading, facing what's left leads home to one changed sentence" (
+  steps: Steps,
+  picks: Picks,
+  is_rethinking: Bool,
+) {
   var reading = after_opening([:lane, :bridge, :dog])
   for step in steps { apply(edit reading, step) }
   for matter in Matter.all.sorted_by(it => reading.walk.stop_of(it)) {
+    if reading.walk.decisions.has(matter) and not is_rethinking { continue }
+    pick = [picks.neighbor, picks.dog, picks.garden, picks.message][Int(matter)]
     reading.face(matter)
-    reading.choose(matter.choices()[0])
+    reading.choose(matter.choices()[pick])
   }
 
   reading.walk_to(reading.walk.home())
   reading.fold()
+  expect_one_changed_sentence(reading)
+}
+
+fn expect_one_changed_sentence(reading: Reading) {
   folded = sentence(reading.walk)
   expect reading.walk.is_home() and phrases(reading).size <= 5
+  expect phrases(reading).all(passage => not reading.opened.has(passage))
   expect folded != sentence(Walk()) and folded.contains("came home")
   expect folded.replace("Mrs.", "Mrs").find('.') == folded.replace("Mrs.", "Mrs").size - 1
+  expect folded == plain_sentence(reading.walk.decisions.values(), reading.walk.bends)
+}
+
+data Plan { on_the_spot: List<Choice> = [], at_a_bend: List<Choice> = [] }
+
+// Each matter is decided in any way, on the spot or at a bend. Only the message can't be missed.
+fn every_plan() -> List<Plan> {
+  var plans: List<Plan> = [Plan {}]
+  for matter in Matter.all {
+    var longer: List<Plan> = if matter == :message { [] } else { copy plans }
+    for plan in plans {
+      for choice in matter.choices() {
+        longer.push(Plan { ..plan, on_the_spot: plan.on_the_spot + [choice] })
+        longer.push(Plan { ..plan, at_a_bend: plan.at_a_bend + [choice] })
+      }
+    }
+
+    plans = longer
+  }
+
+  plans
+}
+
+fn read_through(plan: Plan) -> Reading {
+  var reading = Reading()
+  for choice in (plan.on_the_spot + plan.at_a_bend).sorted_by(it => it.matter.place) {
+    for passage in crossroads(choice.matter, reading.walk).path() { reading.open(passage) }
+    if plan.on_the_spot.has(choice) { reading.choose(choice) }
+  }
+
+  reading.walk_to(5)  // This is past the stile, and past no bend.
+  for choice in plan.at_a_bend { reading.choose(choice) }
+  reading.walk_to(reading.walk.home())
+  reading.fold()
+  reading
+}
+
+test "each of the 2,058 ways home folds to a sentence of its own" {
+  set_time_limit(2m)
+  var sentences = Set<Text>()
+  for plan in every_plan() {
+    reading = read_through(plan)
+    expect reading.walk.bends == plan.at_a_bend.map(choice => choice.matter)
+    expect Set.of(reading.walk.decisions.values()) == Set.of(plan.on_the_spot + plan.at_a_bend)
+    expect_one_changed_sentence(reading)
+    sentences.add(sentence(reading.walk))
+  }
+
+  expect sentences.size == 2058
 }
 
 test "a first decision draws the walker to it, but never past something else" {
