@@ -32,6 +32,17 @@ test "opening something while the story is folding calls the folding off" {
   expect status_line(tab) == "You are at the bus stop."
 }
 
+test "a step in another tab calls the folding off too" {
+  (first, second) = (open_tab("/"), open_tab("/"))
+  go_the_short_way(first)
+  first.click("Fold the story")
+  wait(300ms)
+  find_the_letter(second)
+  unfolded = story(second)
+  wait(2s)
+  expect story(second) == unfolded and story(first) == unfolded
+}
+
 test "something that's noticed after getting home still has to be faced" {
   tab = open_tab("/")
   go_the_short_way(tab)

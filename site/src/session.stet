@@ -9,7 +9,7 @@ import ./walk { Walk }
 // What the reader's last step did to the story.
 pub type News = nothing | hurried_past(List<Matter>) | decided
 
-live saved = storage.slot("the-long-way-home", Journal {}, on.outside_change: forget_changes())
+live saved = storage.slot("the-long-way-home", Journal {}, on.outside_change: follow_other_tab())
 
 pub live reading = @saved.value.reading
 pub live evenings = @saved.value.evenings
@@ -56,6 +56,11 @@ pub fn start_over() {
   @saved.change(journal => journal.start_over())
   forget_changes()
   Window.focus("sheet")
+}
+
+fn follow_other_tab() {
+  fold.stop()
+  forget_changes()
 }
 
 fn forget_changes() {
