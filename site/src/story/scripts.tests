@@ -57,3 +57,20 @@ test "a bend's summary and its details are about the matter that it brought roun
     }
   }
 }
+
+// A passage with none beneath it could be given another's script, and no other test would notice.
+test "each of the innermost passages has its own script" {
+  subjects = [
+    (Topic.driver, "driver"), (:nest, "nest"), (:bag, "bag"), (:hinge, "hinge"),
+    (:letter, "letter"), (:heron, "heron"), (:vigil, "she was there for"),
+    (:scarecrow, "scarecrow"), (:card, "card"), (:valley, "way I had come"),
+    (:quarrel, "business"), (:phone, "message"), (:door, "door"), (:clock, "clock"),
+    (:window, "in the dark"),
+  ]
+
+  for topic in Topic.all {
+    if topic == :hill or Topic.all.any(inner => inner.parent == topic) { continue }
+    phrase = script(:topic(topic), []).summary[0].text
+    expect subjects.first_where(it => phrase.contains(it.1)).map(it => it.0) == topic
+  }
+}
