@@ -18,13 +18,18 @@ pub table deed(choice: Choice) -> Str {
 
 pub fn plain_sentence(choices: [Choice], bends: [Matter]) -> Text {
   var clauses: List<Text> = ["One October evening I got off the bus"]
-  clauses.push(if bends.all(it => it == :message) { "took the lane" } else { "hurried up the lane" })
+  clauses.push(
+    if bends.all(it => it == :message) { "took the lane" } else { "hurried up the lane" }
+  )
   for choice in Choice.all {
     if choices.has(choice) and not bends.has(choice.matter) { clauses.push(deed(choice)) }
   }
 
   if bends.has(:message) { clauses.push("put off my sister’s message") }
-  if not bends.is_empty() { clauses.push("went {bends_in_words(bends.size)} out of my way") }
+  if not bends.is_empty() {
+    clauses.push("went {bends_in_words(bends.size)} out of my way")
+  }
+
   for number, matter in bends {
     choice = choices.first_where(it => it.matter == matter) else panic("the walk isn't finished")
     if number == bends.size - 1 {

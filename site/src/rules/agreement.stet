@@ -130,6 +130,7 @@ pub proof fn summaries_agree_with_details(outer: Passage, inner: Passage, depth:
     }
   }
 
+  // Either both are told from the same stop, or the outer one is among the three that go on longer.
   ends_within(inner, outer, depth, walk)
   facts_agree(outer, inner, walk)
 }
