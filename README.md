@@ -15,28 +15,41 @@ It's written in Stet, whose pages are experimental, and it has only been tried i
 
 ## The rules, and how they're kept
 
+The proofs are about the walk, and about which lines are told. None of them reads English or covers what a view draws, and none says anything about a call that panics.
+
 ### A summary never contradicts the details beneath it
 Each line of the story lists the facts that it relies on, such as "the gate was mended", and is only told where they hold.
-- **Proved:** the facts of a summary never deny a decision, or a putting off, that's among the facts told beneath it, at any depth.
-- **Tested:** whatever a summary says was decided is told again beneath it. That's tried on all 4,096 walks in which each matter is decided in any way or not at all, and hurried past once or not at all. Turning the lines into the words on the page is also only tested.
-- **Neither:** that the English of each line says what its facts say. That was checked by reading.
+- **Proved:** each fact holds just when the walker's decisions and bends say that it does.
+- **Proved:** no fact of a summary denies a fact that's told beneath it, at any depth, where two facts deny each other whenever they can't both be so. There's one exception. The hill may sum up "finally called my sister" above a bend where "I went by", so long as a later bend comes back to her.
+- **Tested:** each line carries just the facts that its words tell. The test has its own list of giveaway phrases, in story/cues.tests, so a new line with a fact needs a phrase there.
+- **Tested,** by reading the finished words with that list: the story tells just what was decided and put off, and whatever a summary says was done or put off is told again beneath it. That's tried on all 4,096 walks in which each matter is decided in any way or not at all, and hurried past once or not at all, and on generated walks whose bends repeat in any order.
+- **Neither:** that the list reads the English rightly, or that the rest of the prose is consistent. A line that has no fact and no listed phrase could say anything. Those were checked by reading.
 
 ### Closing and reopening a passage restores its text, unless an earlier decision has changed it
 A passage can also be changed by a decision inside it. Hurrying past something counts as a decision: the decision to put it off.
-- **Proved:** closing a passage, opening it again and folding the story all leave the walk exactly as it was. Closing or opening one passage opens or closes no other.
-- **Proved:** a passage's lines depend only on the bends, and on the decisions made at or before its own end. So a later decision can't rewrite it.
-- **Tested,** on generated readings: the words themselves come back the same, and hurrying past something rewrites no earlier passage.
+- **Proved:** closing a passage and opening it again leaves the walk, and what's open, exactly as they were. Closing or opening one passage opens or closes no other. However much happens in between, reopening doesn't move the walker or change the walk.
+- **Proved:** no number of decisions and hurries beyond a passage's end can change its lines, or the words of its summary and its outcome.
+- **Tested,** on generated readings: the words of its details come back the same too, with the phrases in them filled in.
 
 ### New bends arise only from matters that the walker has noticed and left unresolved
-- **Proved:** a move adds exactly one bend for each such matter that it passes, and no others. Noticing and deciding add none, no bend is lost during a walk, and the walker is never home with a noticed matter unresolved.
-- **Tested:** which passages make the walker notice something, that facing what's left leads home, and that the picture draws the bends that the story tells.
+- **Proved,** of every method of a walk or a reading, including one that's added later: a new bend is for a matter that was already noticed and unresolved, and that the walker has just passed. No bend is lost. Starting over replaces the whole reading, and is outside that.
+- **Proved:** opening a phrase for the first time, walking to a stop and facing a matter each add exactly one bend for each such matter that they pass, and no other step adds any. Only opening a phrase makes the walker notice anything, and the walker is never home with a noticed matter unresolved.
+- **Tested:** which phrases make the walker notice something, and that the picture draws the bends that the story tells.
 
-The controls, the picture and saving are only tested.
+### At home, you can fold the story back to one changed sentence
+- **Proved:** from any reading, deciding each noticed matter in any way lets the walker go home without another bend. Folding closes the sentence's own phrases, and changes nothing else.
+- **Proved,** by the facts of those phrases: each decision is told by one of them. At home, the last one tells how the message was dealt with, and the opening's "did not listen" and "walked home" are gone.
+- **Tested:** that the phrases make one sentence, which is word for word a plain model's. That's tried on all 2,058 ways home that pass each matter at most once and in the lane's order, no two of which end alike, and on generated readings finished with generated choices.
+
+### The page
+- **Tested:** under random clicks the page shows the words that the rules tell, and each choice's button does what its label says. The other controls, the picture, saving and two tabs at once are only tested too.
+- **Checked at run time:** a saved walk is set aside if it couldn't keep the rules, as when it has a bend for something never noticed, or has left an unresolved matter behind.
 
 ## Where the brief was silent
 - The walker starts out avoiding the message, as the first sentence admits, so the very first attempt to skip ahead grows the lane.
 - Once something is hurried past, it can only be decided at its newest bend, and the village goes on telling how it was passed.
 - Reopening a phrase is only remembering. It doesn't move the walker, so it can't add a bend.
+- Folding takes a moment, and any step in that time calls it off, even one in another tab.
 - There's no limit on bends. The lane thins to fit them, though beyond about fifty they're hard to tell apart.
 
 ## The code
@@ -48,6 +61,7 @@ It's all in site/src.
 | outline, lines, telling | The tree of passages, the facts behind each line, and the words that result |
 | reading, journal | What's open, and what's saved |
 | story/ | The prose |
+| rules/ | The proofs about summaries, reopening and coming home. Those about bends are in walk and reading |
 | session | The page's state |
 | app, prose, controls, ending | The views |
 | picture/ | The lane's geometry and the drawings, whose colors are in site/paints.css |
