@@ -40,6 +40,16 @@ test "finished walks are remembered once each, and abandoned ones aren't" {
   expect tab.texts(css(".ending li")) == [short_way]
 }
 
+test "a finished walk is remembered even if the reader looks back into it before starting over" {
+  tab = open_tab("/")
+  go_the_short_way(tab)
+  fold_up(tab)
+  click_all(tab, ["got off the bus", "Start over", "Go back"])
+  click_all(tab, ["Hurry home", "Just listen", "Go home"])
+  fold_up(tab)
+  expect tab.texts(css(".ending li")) == [short_way]
+}
+
 test "two tabs take turns at the same walk" {
   (first, second) = (open_tab("/"), open_tab("/"))
   first.click("Hurry home")
