@@ -41,6 +41,10 @@ A passage can also be changed by a decision inside it. Hurrying past something c
 - **Proved,** by the facts of those phrases: each decision is told by one of them. At home, the last one tells how the message was dealt with, and the opening's "did not listen" and "walked home" are gone.
 - **Tested:** that the phrases make one sentence, which is word for word a plain model's. That's tried on all 2,058 ways home that pass each matter at most once and in the lane's order, no two of which end alike, and on generated readings finished with generated choices.
 
+### The sentences of earlier walks are kept
+- **Proved:** once the walker has been home, only being at home again can replace the sentence that they had there. Starting over puts it first among the earlier ones, and no step loses any of those.
+- **Tested,** against a plain model on generated walks: their order, that none comes twice, and that a walk that never got home leaves none.
+
 ### The page
 - **Tested:** under random clicks the page shows the words that the rules tell, and each choice's button does what its label says. The other controls, the picture, saving and two tabs at once are only tested too.
 - **Checked at run time:** a saved walk is set aside if it couldn't keep the rules, as when it has a bend for something never noticed, or has left an unresolved matter behind.
@@ -49,6 +53,7 @@ A passage can also be changed by a decision inside it. Hurrying past something c
 - The walker starts out avoiding the message, as the first sentence admits, so the very first attempt to skip ahead grows the lane.
 - Once something is hurried past, it can only be decided at its newest bend, and the village goes on telling how it was passed.
 - Reopening a phrase is only remembering. It doesn't move the walker, so it can't add a bend.
+- A walk is remembered by the last sentence that it had at home, folded or not, even if the walker has since gone back down the lane.
 - Folding takes a moment, and any step in that time calls it off, even one in another tab.
 - There's no limit on bends. The lane thins to fit them, though beyond about fifty they're hard to tell apart.
 

@@ -2,16 +2,26 @@ import ./matters { Choice }
 import ./outline { Topic }
 
 test "earlier evenings are listed newest first, once each" {
-  var journal = Journal {}
+  var journal = Journal()
   for choice in [Choice.call, Choice.listen, Choice.write, Choice.listen] {
-    journal.reading.choose(choice)
-    journal.reading.walk_to(5)
+    journal.take_step(reading => reading.choose(choice))
+    journal.take_step(reading => reading.walk_to(5))
     journal.start_over()
   }
 
   endings = ["came home humming.", "take down the clock.", "make up the spare bed."]
   expect journal.evenings.size == 3 and journal.reading == Reading()
   for index, ending in endings { expect journal.evenings[index].ends_with(ending) }
+}
+
+test "a walk that was saved at home by an earlier version keeps its sentence too" {
+  var journal = json.decode<Journal>("""
+    \{"reading":\{"walk":\{"noticed":["message"],"decisions":[["message","listen"]],"bends":[],
+    "position":5},"opened":[],"seen":[]},"evenings":["An earlier one."]}
+    """)
+  journal.take_step(reading => reading.walk_to(0))
+  journal.start_over()
+  expect journal.evenings.size == 2 and journal.evenings[0].ends_with("came home humming.")
 }
 
 type Step =
@@ -45,7 +55,7 @@ fn apply(edit reading: Reading, step: Step) {
 }
 
 test "each walk that ever got home leaves the last sentence that it had there" (steps: Steps) {
-  var journal = Journal {}, expected = List<Text>()
+  var journal = Journal(), expected = List<Text>()
   var last_at_home: Text? = none
   for step in steps + [:start_over] {
     if step == :start_over {
@@ -54,7 +64,7 @@ test "each walk that ever got home leaves the last sentence that it had there" (
         expected = [last] + expected.filter(evening => evening != last)
       }
     } else {
-      apply(edit journal.reading, step)
+      journal.take_step(reading => apply(edit reading, step))
       if journal.reading.walk.is_home() { last_at_home = sentence(journal.reading.walk) }
     }
 

@@ -9,7 +9,7 @@ import ./walk { Walk }
 // What the reader's last step did to the story.
 pub type News = nothing | hurried_past(List<Matter>) | decided
 
-live saved = storage.slot("the-long-way-home", Journal {}, on.outside_change: follow_other_tab())
+live saved = storage.slot("the-long-way-home", Journal(), on.outside_change: follow_other_tab())
 
 pub live reading = @saved.value.reading
 pub live evenings = @saved.value.evenings
@@ -46,7 +46,7 @@ pub action fold() {
   skip if running
 
   await sleep(900ms)
-  @saved.change(journal => journal.reading.fold())
+  @saved.change(journal => journal.take_step(reading => reading.fold()))
   forget_changes()
   Window.focus("ending")
 }
@@ -71,7 +71,7 @@ fn forget_changes() {
 fn take_step(step: pure fn(edit Reading)) {
   fold.stop()
   before = copy @walk
-  @saved.change(journal => step(edit journal.reading))
+  @saved.change(journal => journal.take_step(step))
   @news = what_changed(before, @walk)
   if @news != :nothing { @earlier = before }
 }
