@@ -43,6 +43,16 @@ test "a change of mind rewrites what follows" {
   expect tab.texts(css(".choices [aria-pressed=true]")) == ["Ask about that morning"]
 }
 
+test "a line that's rewritten in a later decision's outcome is marked too" {
+  tab = open_tab("/")
+  find_the_letter(tab)
+  click_all(tab, ["Hold the ladder for her", "Face Nell’s message", "Call her, without listening"])
+  expect tab.has_text(css("#fold-phone"), "through a mouthful of pear")
+  tab.click("Ask about that morning")
+  expect tab.texts(css("#fold-phone .rewritten"))
+    == ["I told her about the bucket and the knee, and waited while she found a tissue."]
+}
+
 test "closing and reopening a passage restores it, with all that was open inside" {
   tab = open_tab("/")
   find_the_letter(tab)
