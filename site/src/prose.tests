@@ -1,6 +1,8 @@
+import json
 import random
-import test_tabs { BrowserTab, css, open_tab }
+import test_tabs { BrowserTab, css, open_blank_tab, open_tab }
 import ./helpers { click_all, find_the_letter, story }
+import ./journal { Journal }
 import ./matters { Choice }
 import ./outline { Topic }
 import ./reading { Reading }
@@ -113,6 +115,45 @@ fn try_each(tab: BrowserTab, is_late: Bool, rows: [(Str, Str, Str)]) {
     for (other, deed, outcome) in rows {
       expect sentence.any(text => text.contains(deed)) == (other == label)
       expect outcomes.any(text => text.contains(outcome)) == (other == label)
+    }
+  }
+}
+
+// A tab with every passage open and every matter decided, each by its first choice.
+fn open_whole_story(is_late: Bool) -> BrowserTab {
+  var journal = Journal()
+  journal.take_step(reading => {
+    for topic in Topic.all {
+      reading.open(:topic(topic))
+      for matter in Matter.all {
+        if not is_late { reading.choose(matter.choices()[0]) }
+      }
+    }
+
+    for matter in Matter.all { reading.choose(matter.choices()[0]) }
+    for stop in 0..=reading.walk.home() { reading.walk_to(stop) }
+  })
+
+  tab = open_blank_tab()
+  tab.store(:local, "the-long-way-home", json.encode(journal))
+  tab.visit("/")
+  tab
+}
+
+test "whatever a change of mind rewrites is marked in gold, apart from its own outcome" {
+  set_time_limit(2m)
+  tab = open_whole_story(is_late: each(false, true))
+  expect tab.count(css(".choices.decided")) == 4
+  for pick in [1, 2, 0] {
+    for matter in Matter.all.reversed() {
+      before = story(tab)
+      tab.click(matter.choices()[pick].label)
+      own_outcome = css("[aria-label='What to do about {matter.title}'] + .outcome")
+      var unmarked = story(tab)
+      marked = tab.texts(own_outcome) + tab.texts(css(".story .rewritten"))
+      for text in marked.sorted_by(it => -it.size) { unmarked = unmarked.replace(text, ".") }
+      sentences = unmarked.replace("”", ".").split('.').list()
+      expect sentences.filter(words => not before.contains(words.trim())) == []
     }
   }
 }
