@@ -46,7 +46,7 @@ A passage can also be changed by a decision inside it. Hurrying past something c
 - **Tested,** against a plain model on generated walks: their order, that none comes twice, and that a walk that never got home leaves none.
 
 ### The page
-- **Tested:** under random clicks the page shows the words that the rules tell, and each choice's button does what its label says. The other controls, the picture, saving and two tabs at once are only tested too.
+- **Tested:** under random clicks the page shows the words that the rules tell, each choice's button does what its label says, and all that a change of mind rewrites is marked, apart from that decision's own outcome. The other controls, the picture, saving and two tabs at once are only tested too.
 - **Checked at run time:** a saved walk is set aside if it couldn't keep the rules, as when it has a bend for something never noticed, or has left an unresolved matter behind.
 
 ## Where the brief was silent

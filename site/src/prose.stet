@@ -61,17 +61,28 @@ view Phrase(passage: Passage, words: Str, is_new: Bool) {
 }
 
 view Fold(passage: Passage) {
-  live outcome = telling.outcome(passage, session.walk)
-
   <div class="fold" id={session.fold_id(passage)}>
     <div class="details">
       <Details passage={passage}/>
       for matter in Matter.all {
         if crossroads(matter, session.walk) == passage { <Choices matter={matter}/> }
       }
-      if not @outcome.is_empty() { <p class="outcome" key={@outcome}>{@outcome}</p> }
+      <Outcome passage={passage}/>
     </div>
   </div>
+}
+
+view Outcome(passage: Passage) {
+  live outcome = telling.outcome(passage, session.walk)
+  live changes = rewritten_outcome(passage)
+
+  if not @outcome.is_empty() {
+    <p class="outcome" key={@outcome}>
+      for line in telling.outcome_lines(passage, session.walk) {
+        <span class.rewritten={@changes.has(line)}>"{line} "</span>
+      }
+    </p>
+  }
 }
 
 view Choices(matter: Matter) {
@@ -105,4 +116,17 @@ fn rewritten(passage: Passage) -> List<Piece> {
   if not passage.exists(earlier) { return [] }
   before = Set.of(telling.details(passage, earlier))
   telling.details(passage, session.walk).filter(piece => not before.has(piece))
+}
+
+// The same for its outcome. That of the decision itself is all new, and needs no pointing out.
+fn rewritten_outcome(passage: Passage) -> List<Text> {
+  earlier = session.earlier else return []
+  is_just_decided = Matter.all.any(matter => {
+    crossroads(matter, session.walk) == passage
+      and earlier.decisions.get(matter) != session.walk.decisions.get(matter)
+  })
+
+  if is_just_decided or not passage.exists(earlier) { return [] }
+  before = telling.outcome_lines(passage, earlier)
+  telling.outcome_lines(passage, session.walk).filter(line => not before.has(line))
 }

@@ -1,6 +1,6 @@
 // Turns scripts into the words that the reader sees. All that's told depends on the walk alone, and
 // not on which passages are open.
-import ./lines { Line, Script, true_lines }
+import ./lines { Script, true_lines }
 import ./outline { Passage, Topic }
 import ./story/scripts { script }
 import ./walk { Known, Walk }
@@ -22,10 +22,14 @@ fn true_part(whole: Script, known: Known) -> Script {
 }
 
 pub fn summary(passage: Passage, walk: Walk) -> Text {
-  run_on(told(passage, walk).summary).replace(" ,", ",")
+  tidy(told(passage, walk).summary.map(line => line.text).join(" ")).replace(" ,", ",")
 }
 
-pub fn outcome(passage: Passage, walk: Walk) -> Text { run_on(told(passage, walk).outcome) }
+pub fn outcome(passage: Passage, walk: Walk) -> Text { outcome_lines(passage, walk).join(" ") }
+
+pub fn outcome_lines(passage: Passage, walk: Walk) -> List<Text> {
+  told(passage, walk).outcome.map(line => tidy(line.text))
+}
 
 // Each line gives its own pieces, so that the page can mark just the ones that change.
 pub fn details(passage: Passage, walk: Walk) -> List<Piece> {
@@ -46,8 +50,6 @@ pub fn Piece.text(self) -> Text {
     :phrase(_, words, punctuation) => words + punctuation
   }
 }
-
-fn run_on(lines: [Line]) -> Text { tidy(lines.map(line => line.text).join(" ")) }
 
 fn tidy(text: Str) -> Text { text.words().list().join(" ") }
 

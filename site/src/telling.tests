@@ -1,4 +1,4 @@
-import ./lines { Fact }
+import ./lines { Fact, Line }
 import ./matters { Choice, Matter }
 import ./outline { crossroads }
 import ./story/cues { facts_in }
