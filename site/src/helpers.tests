@@ -1,5 +1,18 @@
 // Steps and questions that the page tests share.
-import test_tabs { BrowserTab, css, wait }
+import json
+import test_tabs { BrowserTab, css, open_blank_tab, wait }
+import ./journal { Journal }
+import ./reading { Reading }
+
+// Opens the page on a reading that would take too long to reach by clicking.
+pub fn open_tab_after(steps: pure fn(edit Reading)) -> BrowserTab {
+  var journal = Journal()
+  journal.take_step(steps)
+  tab = open_blank_tab()
+  tab.store(:local, "the-long-way-home", json.encode(journal))
+  tab.visit("/")
+  tab
+}
 
 pub fn click_all(tab: BrowserTab, labels: [Str]) {
   for label in labels { tab.click(label) }

@@ -1,8 +1,6 @@
-import json
 import random
-import test_tabs { BrowserTab, css, open_blank_tab, open_tab }
-import ./helpers { click_all, find_the_letter, story }
-import ./journal { Journal }
+import test_tabs { BrowserTab, css, open_tab }
+import ./helpers { click_all, find_the_letter, open_tab_after, story }
 import ./matters { Choice }
 import ./outline { Topic }
 import ./reading { Reading }
@@ -121,8 +119,7 @@ fn try_each(tab: BrowserTab, is_late: Bool, rows: [(Str, Str, Str)]) {
 
 // A tab with every passage open and every matter decided, each by its first choice.
 fn open_whole_story(is_late: Bool) -> BrowserTab {
-  var journal = Journal()
-  journal.take_step(reading => {
+  open_tab_after(reading => {
     for topic in Topic.all {
       reading.open(:topic(topic))
       for matter in Matter.all {
@@ -133,11 +130,6 @@ fn open_whole_story(is_late: Bool) -> BrowserTab {
     for matter in Matter.all { reading.choose(matter.choices()[0]) }
     for stop in 0..=reading.walk.home() { reading.walk_to(stop) }
   })
-
-  tab = open_blank_tab()
-  tab.store(:local, "the-long-way-home", json.encode(journal))
-  tab.visit("/")
-  tab
 }
 
 test "whatever a change of mind rewrites is marked in gold, apart from its own outcome" {

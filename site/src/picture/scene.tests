@@ -1,5 +1,5 @@
 import test_tabs { BrowserTab, css, open_tab, wait }
-import ../helpers { click_all, go_the_short_way }
+import ../helpers { click_all, go_the_short_way, open_tab_after, status_line }
 
 with test_tabs
 
@@ -129,4 +129,23 @@ test "the picture shows what became of the garden, and a light for Nell if she's
   expect tab.count(css(".vine")) == 0 and tab.count(css(".finches")) == 1
   go_the_short_way(tab)
   expect tab.count(css(".house .lit")) == 4 and tab.count(css(".signal")) == 0
+}
+
+// Points wherever the middle of a drawing is, whatever else may lie over it.
+fn point_at_drawing(tab: BrowserTab, selector: Str) {
+  (box, picture) = (tab.bounding_box(css(selector)), tab.bounding_box(css(".picture")))
+  (x, y) = (box.x + box.width / 2.0 - picture.x, box.y + box.height / 2.0 - picture.y)
+  tab.point_at(css(".picture"), x, y)
+}
+
+test "on a crowded hill, a click on the glowing stile goes to that bend" {
+  set_time_limit(2m)
+  tab = open_tab_after(reading => {
+    for _ in 0..24 { reading.walk_to(reading.walk.home()) }
+  })
+
+  point_at_drawing(tab, ".waiting .echo")
+  tab.pointer_down()
+  tab.pointer_up()
+  expect status_line(tab) == "You are at bend 24 of 24."
 }
