@@ -1,5 +1,6 @@
 import test_tabs { BrowserTab, css, open_tab, wait }
 import ../helpers { click_all, go_the_short_way, open_tab_after, status_line }
+import ../outline { Topic }
 
 with test_tabs
 
@@ -148,4 +149,20 @@ test "on a crowded hill, a click on the glowing stile goes to that bend" {
   tab.pointer_down()
   tab.pointer_up()
   expect status_line(tab) == "You are at bend 24 of 24."
+}
+
+test "each landmark on the hill is its own to click, with up to fifty bends" {
+  set_time_limit(2m)
+  (hurries, noticed) = each((1, 0), (9, 0), (50, 0), (1, 3), (5, 3), (12, 1))
+  tab = open_tab_after(reading => {
+    for topic in [Topic.plot, Topic.dog, Topic.neighbor][..noticed] { reading.open(:topic(topic)) }
+    for _ in 0..hurries { reading.walk_to(reading.walk.home()) }
+  })
+
+  var landmarks: List<(Text, Text)> = [("the house", ".house")]
+  for number in 1..=hurries * (noticed + 1) { landmarks.push(("bend {number}", ".echo")) }
+  for (name, drawing) in landmarks {
+    point_at_drawing(tab, "[aria-label='Go to {name}'] {drawing}")
+    expect tab.attribute(css(".stop:hover"), "aria-label") == "Go to {name}"
+  }
 }
