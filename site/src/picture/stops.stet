@@ -6,7 +6,7 @@ import ./lane { Lane, Point }
 import ./props { Arch, BeanPoles, Gate, PearTree, Signal, Stile }
 
 // A stop is a shortcut to its passage, and glows while something is waiting there.
-pub view Stop(stop: Int, name: Str, at: Point, children: view()) {
+pub view Stop(stop: Int, name: Str, at: Point, children: view(), size: F64 = 1.0) {
   live is_waiting = Matter.all.any(matter => {
     session.walk.is_avoiding(matter) and session.walk.stop_of(matter) == stop
   })
@@ -24,7 +24,8 @@ pub view Stop(stop: Int, name: Str, at: Point, children: view()) {
   >
     <g transform={at.place()}>
       <circle class="beacon" cy="-24" r="74" fill="url(#glow)"/>
-      <circle cy="-20" r="36" fill="transparent"/>
+      // This catches a near miss. It shrinks with the drawing, so as not to cover the next one.
+      <circle cy={-20.0 * size} r={36.0 * size} fill="transparent"/>
     </g>
     children()
   </g>
@@ -40,7 +41,7 @@ pub view Bends(lane: Lane, grown: F64) {
     tip = lane.at(F64(stop))
     outward = if number % 2 == 0 { -56.0 } else { 56.0 }
     at = Point { x: tip.x + outward * tip.scale() * @size, y: tip.y + 6.0 }
-    <Stop stop={stop} name="bend {number + 1}" at={at}>
+    <Stop stop={stop} name="bend {number + 1}" at={at} size={@size}>
       <g class="found echo echo-{matter.name}" transform={at.place(size: @size)}>
         <Echo matter={matter} is_last={session.walk.stop_of(matter) == stop}/>
       </g>
