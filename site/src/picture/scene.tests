@@ -166,3 +166,13 @@ test "each landmark on the hill is its own to click, with up to fifty bends" {
     expect tab.attribute(css(".stop:hover"), "aria-label") == "Go to {name}"
   }
 }
+
+const sky = "[fill='url(#sky)']"
+
+test "on a large tablet held upright, the sentence is shown against the sky" {
+  set_time_limit(2m)
+  tab = open_tab("/")
+  tab.resize(1024, 1366)
+  tab.click("got off the bus")
+  expect tab.bounding_box(css(sky)).y <= tab.bounding_box(css(".synopsis")).y
+}
