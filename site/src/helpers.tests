@@ -31,6 +31,12 @@ pub fn story(tab: BrowserTab) -> Text { tab.texts(css(".story")).join("") }
 
 pub fn status_line(tab: BrowserTab) -> Text { tab.texts(css(".controls [role=status]")).join("") }
 
+// Every pairing of these, from a small phone either way up to a large monitor either way up.
+pub fn window_sizes() -> List<(Int, Int)> {
+  sides: List<Int> = [320, 480, 568, 861, 1366, 2560]
+  sides.flat_map(width => sides.map(height => (width, height)))
+}
+
 pub const short_way =
   "One October evening I got off the bus, took the lane, called my sister, and came home to make "
     + "up the spare bed."

@@ -1,5 +1,5 @@
 import test_tabs { BrowserTab, css, open_tab, wait }
-import ../helpers { click_all, go_the_short_way, open_tab_after, status_line }
+import ../helpers { click_all, go_the_short_way, open_tab_after, status_line, window_sizes }
 import ../outline { Topic }
 
 with test_tabs
@@ -175,4 +175,19 @@ test "on a large tablet held upright, the sentence is shown against the sky" {
   tab.resize(1024, 1366)
   tab.click("got off the bus")
   expect tab.bounding_box(css(sky)).y <= tab.bounding_box(css(".synopsis")).y
+}
+
+test "in a window of any shape, the sky leaves no gap above it or beside it" {
+  set_time_limit(2m)
+  tab = open_tab("/")
+  var gaps = List<(Int, Int)>()
+  for size in window_sizes() {
+    tab.resize(size.0, size.1)
+    (drawn, frame) = (tab.bounding_box(css(sky)), tab.bounding_box(css(".picture")))
+    if drawn.y > frame.y or drawn.x > frame.x or drawn.x + drawn.width < frame.x + frame.width {
+      gaps.push(size)
+    }
+  }
+
+  expect gaps == []
 }
