@@ -13,7 +13,8 @@ pub view Sky() {
       <stop offset="1" stop-color="#ffd27a" stop-opacity="0"/>
     </radialGradient>
   </defs>
-  <rect x="-700" y="-900" width="2040" height="1400" fill="url(#sky)"/>
+  // A tall window shows far more sky than the picture's own height.
+  <rect x="-700" y="-9000" width="2040" height="9500" fill="url(#sky)"/>
   <g class="stars">
     for star in 0..90 {
       <circle
