@@ -90,3 +90,11 @@ test "the deepest passage fits a phone, with everything being avoided at once" {
   click_all(tab, ["a black and white dog", "came to a green gate", "a neighbor", "Face Mrs. Okoro"])
   expect tab.count(css(".avoided button")) == 4 and not tab.overflows_horizontally(css("html"))
 }
+
+test "the choices at the gate fit a small phone held sideways" {
+  set_time_limit(2m)
+  tab = open_tab("/")
+  tab.resize(568, 320)
+  find_the_letter(tab)
+  expect not tab.overflows_horizontally(css("html"))
+}
