@@ -1,7 +1,10 @@
-import test_tabs { css, open_tab, wait }
+import test_tabs { BrowserTab, css, open_tab, wait }
 import ./helpers {
-  click_all, find_the_letter, fold_up, go_the_short_way, short_way, status_line, story,
+  click_all, find_the_letter, fold_up, go_the_short_way, open_tab_after, short_way, status_line,
+  story, window_sizes,
 }
+import ./matters { Matter }
+import ./outline { crossroads }
 
 with test_tabs
 
@@ -97,4 +100,29 @@ test "the choices at the gate fit a small phone held sideways" {
   tab.resize(568, 320)
   find_the_letter(tab)
   expect not tab.overflows_horizontally(css("html"))
+}
+
+fn sizes_too_narrow(tab: BrowserTab) -> List<(Int, Int)> {
+  window_sizes().filter(size => {
+    tab.resize(size.0, size.1)
+    tab.overflows_horizontally(css("html"))
+  })
+}
+
+test "nothing runs off the side of a window of any shape, with every choice shown or at the end" {
+  set_time_limit(2m)
+  tab = open_tab_after(reading => {
+    // Going down the lane, and not up it, passes nothing.
+    for matter in Matter.all.reversed() {
+      for passage in crossroads(matter, reading.walk).path() { reading.open(passage) }
+    }
+  })
+
+  expect tab.count(css(".choices button")) == 12 and tab.count(css(".avoided button")) == 4
+  expect sizes_too_narrow(tab) == []
+
+  for matter in Matter.all { tab.click(matter.choices()[0].label) }
+  tab.click("Go home")
+  fold_up(tab)
+  expect tab.is_visible("Walk it again") and sizes_too_narrow(tab) == []
 }

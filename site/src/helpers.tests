@@ -31,10 +31,10 @@ pub fn story(tab: BrowserTab) -> Text { tab.texts(css(".story")).join("") }
 
 pub fn status_line(tab: BrowserTab) -> Text { tab.texts(css(".controls [role=status]")).join("") }
 
-// Every pairing of these, from a small phone either way up to a large monitor either way up.
+// From a small phone to a large monitor, either way up, and then a monitor that's zoomed to 400%.
 pub fn window_sizes() -> List<(Int, Int)> {
   sides: List<Int> = [320, 480, 568, 861, 1366, 2560]
-  sides.flat_map(width => sides.map(height => (width, height)))
+  sides.flat_map(width => sides.map(height => (width, height))) + [(320, 256)]
 }
 
 pub const short_way =
