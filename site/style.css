@@ -94,7 +94,7 @@ h1 {
 }
 
 /* On a narrow screen the picture is a strip along the top, which pans to follow the walker. */
-@media (max-width: 860px) and (orientation: portrait) {
+@media (max-width: 860px) and (orientation: portrait), (max-width: 479px) {
   :root {
     --strip: 27dvh;
   }

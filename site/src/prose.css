@@ -127,6 +127,7 @@
 }
 
 .choices button {
+  max-width: 100%;
   height: auto;
   padding: 0.45rem 0.95rem;
   border: 1px solid var(--rust);
