@@ -63,6 +63,21 @@ test "two tabs take turns at the same walk" {
   expect first.is_visible("walked home") and first.count(css(".rewritten")) == 0
 }
 
+// Saves another tab's walk unheard, as happens to a tab that the browser has frozen.
+fn save_behind_its_back(tab: BrowserTab, other: BrowserTab) {
+  tab.store(:local, "the-long-way-home", other.stored(:local, "the-long-way-home"), is_heard: false)
+}
+
+test "walking it again, in a tab that's out of date, doesn't erase a newer walk" {
+  (stale, newer) = (open_tab("/"), open_tab("/", browser: "elsewhere"))
+  go_the_short_way(stale)
+  fold_up(stale)
+  click_all(newer, ["Hurry home", "Just listen"])
+  save_behind_its_back(stale, newer)
+  stale.click("Walk it again")
+  expect story(stale) == story(newer)
+}
+
 test "a saved walk with a bend for something never noticed is set aside" {
   tab = open_tab("/")
   tab.click("Hurry home")
