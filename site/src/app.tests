@@ -78,6 +78,32 @@ test "walking it again, in a tab that's out of date, doesn't erase a newer walk"
   expect story(stale) == story(newer)
 }
 
+test "whatever is clicked in a tab that's out of date, it only catches up" {
+  set_time_limit(2m)
+  clicks = each<List<Str>>(
+    ["Go to the green gate", "a neighbor"],
+    ["got off the bus", "got off the bus"],
+    ["Face Nell’s message", "Delete it, and write to her"],
+    ["Face Nell’s message"],
+    ["Walk on"],
+    ["Hurry home"],
+    ["Go to the stile"],
+    ["Walk on", "Start over", "Go back"],
+    ["Face Nell’s message", "Just listen", "Go home", "Fold the story"],
+  )
+
+  (stale, newer) = (open_tab("/"), open_tab("/", browser: "elsewhere"))
+  click_all(newer, ["got off the bus", "Hurry home", "Hurry home"])
+  newer.reload()
+  click_all(stale, clicks[..clicks.size - 1])
+  save_behind_its_back(stale, newer)
+  stale.click(clicks[clicks.size - 1])
+  wait(1s)
+  expect stale.stored(:local, "the-long-way-home") == newer.stored(:local, "the-long-way-home")
+  expect story(stale) == story(newer) and status_line(stale) == status_line(newer)
+  expect stale.count(css(".rewritten")) == 0
+}
+
 test "a saved walk with a bend for something never noticed is set aside" {
   tab = open_tab("/")
   tab.click("Hurry home")
