@@ -13,6 +13,7 @@ pub view Sky() {
       <stop offset="1" stop-color="#ffd27a" stop-opacity="0"/>
     </radialGradient>
   </defs>
+
   // A tall window shows far more sky than the picture's own height.
   <rect x="-700" y="-9000" width="2040" height="9500" fill="url(#sky)"/>
   <g class="stars">
