@@ -55,6 +55,7 @@ A passage can also be changed by a decision inside it. Hurrying past something c
 - Reopening a phrase is only remembering. It doesn't move the walker, so it can't add a bend.
 - A walk is remembered by the last sentence that it had at home, folded or not, even if the walker has since gone back down the lane.
 - Folding takes a moment, and any step in that time calls it off, even one in another tab.
+- A tab that has missed another's steps, as when the browser had frozen it, catches up at the next click, and that click does nothing else.
 - There's no limit on bends. The lane thins to fit them, though beyond about fifty they're hard to tell apart.
 
 ## The code

@@ -121,6 +121,20 @@ test "the walk goes on when the browser can't save it" {
   expect story(tab) == short_way
 }
 
+test "the walk goes on when the browser stops saving it partway, or what's saved can't be read" {
+  tab = open_tab("/")
+  tab.click("got off the bus")
+  if each(true, false) {
+    tab.set_storage_full(true)
+  } else {
+    tab.store(:local, "the-long-way-home", "nonsense")
+  }
+
+  go_the_short_way(tab)
+  fold_up(tab)
+  expect story(tab) == short_way
+}
+
 test "clicking about at random breaks nothing" {
   set_time_limit(2m)
   open_tab("/").run_random_steps(80)

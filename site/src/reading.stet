@@ -1,5 +1,5 @@
 // The reader's side of the walk: which passages are open, and how opening them moves the walker.
-// A request that no longer makes sense, as from a tab that's out of date, does nothing.
+// A request that makes no sense on this walk does nothing.
 import json { Json }
 import ./matters { Choice, Matter }
 import ./outline { Passage, Topic, crossroads, notices, passage_at }

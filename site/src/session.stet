@@ -46,14 +46,14 @@ pub action fold() {
   skip if running
 
   await sleep(900ms)
-  @saved.change(journal => journal.take_step(reading => reading.fold()))
+  _ = save(journal => journal.take_step(reading => reading.fold()))
   forget_changes()
   Window.focus("ending")
 }
 
 pub fn start_over() {
   fold.stop()
-  @saved.change(journal => journal.start_over())
+  _ = save(journal => journal.start_over())
   forget_changes()
   Window.focus("sheet")
 }
@@ -71,9 +71,20 @@ fn forget_changes() {
 fn take_step(step: pure fn(edit Reading)) {
   fold.stop()
   before = copy @walk
-  @saved.change(journal => journal.take_step(step))
+  if not save(journal => journal.take_step(step)) { return forget_changes() }
   @news = what_changed(before, @walk)
   if @news != :nothing { @earlier = before }
+}
+
+// A tab that was frozen may show a walk that's since been replaced. The reader never asked to
+// change the newer one, so then the tab only catches up, and this returns false.
+fn save(change: pure fn(edit Journal)) -> Bool {
+  shown = copy @reading
+  @saved.change(journal => {
+    is_current = journal.reading == shown
+    if is_current { change(edit journal) }
+    is_current
+  })
 }
 
 fn what_changed(before: Walk, after: Walk) -> News {
