@@ -214,3 +214,10 @@ test "a first decision draws the walker to it, but never past something else" {
   reading.choose(:call)
   expect reading.walk.position == 4
 }
+
+test "a saved reading can't be read if it has shown Mrs. Okoro without noticing her, or the reverse" {
+  saved = json.encode(after_opening([:lane, :gate, :neighbor]))
+  expect json.try_decode<Reading>(saved) is not none
+  expect json.try_decode<Reading>(saved.replace(`"message","neighbor"`, `"message"`)) is none
+  expect json.try_decode<Reading>(saved.replace(`"topic":"neighbor"`, `"topic":"hinge"`)) is none
+}
