@@ -34,7 +34,8 @@ A passage can also be changed by a decision inside it. Hurrying past something c
 ### New bends arise only from matters that the walker has noticed and left unresolved
 - **Proved,** of every method of a walk or a reading, including one that's added later: a new bend is for a matter that was already noticed and unresolved, and that the walker has just passed. No bend is lost. Starting over replaces the whole reading, and is outside that.
 - **Proved:** opening a phrase for the first time, walking to a stop and facing a matter each add exactly one bend for each such matter that they pass, and no other step adds any. Only opening a phrase makes the walker notice anything, and the walker is never home with a noticed matter unresolved.
-- **Tested:** which phrases make the walker notice something, and that the picture draws the bends that the story tells.
+- **Proved:** the walker has noticed Mrs. Okoro, the dog or Plot Nine just when that one's own phrase has been opened, by whatever means.
+- **Tested:** that the words of those phrases are the ones that show them, and that the picture draws the bends that the story tells.
 
 ### At home, you can fold the story back to one changed sentence
 - **Proved:** from any reading, deciding each noticed matter in any way lets the walker go home without another bend. Folding closes the sentence's own phrases, and changes nothing else.
@@ -47,7 +48,7 @@ A passage can also be changed by a decision inside it. Hurrying past something c
 
 ### The page
 - **Tested:** under random clicks the page shows the words that the rules tell, each choice's button does what its label says, and all that a change of mind rewrites is marked, apart from that decision's own outcome. The other controls, the picture, saving and two tabs at once are only tested too.
-- **Checked at run time:** a saved walk is set aside if it couldn't keep the rules, as when it has a bend for something never noticed, or has left an unresolved matter behind.
+- **Checked at run time:** a saved walk is set aside if it couldn't keep the rules, as when it has a bend for something never noticed, has noticed something never shown, or has left an unresolved matter behind. The sentences of earlier walks are set aside with it.
 
 ## Where the brief was silent
 - The walker starts out avoiding the message, as the first sentence admits, so the very first attempt to skip ahead grows the lane.

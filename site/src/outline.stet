@@ -55,8 +55,19 @@ pub fn Passage.parent(self) -> Passage? {
 
 // The passage and those that it lies inside, outermost first, leaving out the whole tale.
 pub fn Passage.path(self) -> List<Passage> {
+  claim every outer: Passage { result.has(outer) == @is_reached_by(outer) }
+
   parent = @parent() else return []
   parent.path() + [self]
+}
+
+// Whether `outer` has to be open for this passage to show. None lies more than four deep.
+pub spec fn Passage.is_reached_by(self, outer: Passage) -> Bool {
+  outer != :topic(:tale)
+    and (outer == self
+      or outer == @parent()
+      or outer == @parent()?.parent()
+      or outer == @parent()?.parent()?.parent())
 }
 
 // The hill and its bends aren't in the story until the lane has grown them.

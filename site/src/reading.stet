@@ -12,6 +12,10 @@ pub type Reading {
   pub readonly seen: Set<Passage>,
 }
   claim every passage in @opened { @seen.has(passage) }
+  // Apart from the message, the walker has noticed just what the reader has been shown.
+  claim @walk.noticed.has(:neighbor) == @seen.has(:topic(:neighbor))
+  claim @walk.noticed.has(:dog) == @seen.has(:topic(:dog))
+  claim @walk.noticed.has(:garden) == @seen.has(:topic(:plot))
   // These bind every method, including one that's added later.
   claim every method { may_follow(old @walk, @walk) }
   claim every method {
@@ -94,6 +98,10 @@ pub fn Reading.face(edit self, matter: Matter) {
 }
 
 fn Reading.show(edit self, passage: Passage) {
+  proved require every outer: Passage {
+    if passage.is_reached_by(outer) and notices(outer) is some(matter) { @walk.noticed.has(matter) }
+  }
+
   for outer in passage.path() {
     @seen.add(outer)
     @opened.add(outer)
