@@ -21,13 +21,14 @@ The proofs are about the walk, and about which lines are told. None of them read
 Each line of the story lists the facts that it relies on, such as "the gate was mended", and is only told where they hold.
 - **Proved:** each fact holds just when the walker's decisions and bends say that it does.
 - **Proved:** no fact of a summary denies a fact that's told beneath it, at any depth, where two facts deny each other whenever they can't both be so. There's one exception. The hill may sum up "finally called my sister" above a bend where "I went by", so long as a later bend comes back to her.
+- **Tested:** that the phrases in a passage's words are the passages that the proof takes to be beneath it.
 - **Tested:** each line carries just the facts that its words tell. The test has its own list of giveaway phrases, in story/cues.tests, so a new line with a fact needs a phrase there.
 - **Tested,** by reading the finished words with that list: the story tells just what was decided and put off, and whatever a summary says was done or put off is told again beneath it. That's tried on all 4,096 walks in which each matter is decided in any way or not at all, and hurried past once or not at all, and on generated walks whose bends repeat in any order.
 - **Neither:** that the list reads the English rightly, or that the rest of the prose is consistent. A line that has no fact and no listed phrase could say anything. Those were checked by reading.
 
 ### Closing and reopening a passage restores its text, unless an earlier decision has changed it
 A passage can also be changed by a decision inside it. Hurrying past something counts as a decision: the decision to put it off.
-- **Proved:** closing a passage and opening it again leaves the walk, and what's open, exactly as they were. Closing or opening one passage opens or closes no other. However much happens in between, reopening doesn't move the walker or change the walk.
+- **Proved:** closing a passage and opening it again leaves the walk, and what's open, exactly as they were. Closing or opening one passage opens or closes no other, and deciding opens or closes none. Walking to a stop or facing a matter opens just its passage and those around it, and closes none. However much happens in between, reopening doesn't move the walker or change the walk.
 - **Proved:** no number of decisions and hurries beyond a passage's end can change its lines, or the words of its summary and its outcome.
 - **Tested,** on generated readings: the words of its details come back the same too, with the phrases in them filled in.
 
@@ -47,7 +48,7 @@ A passage can also be changed by a decision inside it. Hurrying past something c
 - **Tested,** against a plain model on generated walks: their order, that none comes twice, and that a walk that never got home leaves none.
 
 ### The page
-- **Tested:** under random clicks the page shows the words that the rules tell, each choice's button does what its label says, and all that a change of mind rewrites is marked, apart from that decision's own outcome. The other controls, the picture, saving and two tabs at once are only tested too.
+- **Tested:** under random clicks the page shows the words that the rules tell, each choice's button does what its label says, and all that a change of mind rewrites is marked, apart from that decision's own outcome. The other controls, the picture, saving, two tabs at once and the layout in windows of 37 shapes are only tested too.
 - **Checked at run time:** a saved walk is set aside if it couldn't keep the rules, as when it has a bend for something never noticed, has noticed something never shown, or has left an unresolved matter behind. The sentences of earlier walks are set aside with it.
 
 ## Where the brief was silent

@@ -78,6 +78,10 @@ pub fn Reading.walk_to(edit self, stop: Int) {
     identical(self, old self)
   }
 
+  claim if 0 <= stop <= (old @walk).home() {
+    opens_the_way_to(passage_at(stop, @walk), old self, self)
+  }
+
   if not 0 <= stop <= @walk.home() { return }
   @walk.go(stop)
   @show(passage_at(stop, @walk))
@@ -92,15 +96,29 @@ pub fn Reading.face(edit self, matter: Matter) {
     identical(self, old self)
   }
 
+  // So the reader can always get to the choices about whatever is being avoided.
+  claim if before.is_avoiding(matter) {
+    opens_the_way_to(crossroads(matter, @walk), old self, self)
+  }
+
   if not @walk.is_avoiding(matter) { return }
   @walk.go(@walk.stop_of(matter))
   @show(crossroads(matter, @walk))
+}
+
+// Whether the passage and those around it were opened, and no other was opened or closed.
+spec fn opens_the_way_to(passage: Passage, before: Reading, after: Reading) -> Bool {
+  every other: Passage {
+    after.opened.has(other) == (before.opened.has(other) or passage.is_reached_by(other))
+  }
 }
 
 fn Reading.show(edit self, passage: Passage) {
   proved require every outer: Passage {
     if passage.is_reached_by(outer) and notices(outer) is some(matter) { @walk.noticed.has(matter) }
   }
+
+  claim opens_the_way_to(passage, old self, self)
 
   for outer in passage.path() {
     @seen.add(outer)
@@ -115,6 +133,8 @@ pub fn Reading.choose(edit self, choice: Choice) {
   claim every other: Matter {
     other == choice.matter or @walk.decisions.get(other) == before.decisions.get(other)
   }
+
+  claim identical(self, Reading { ..old self, walk: @walk })
 
   if not @walk.noticed.has(choice.matter) { return }
   stop = @walk.stop_of(choice.matter)
