@@ -13,6 +13,11 @@ It's written in Stet, whose pages are experimental, and it has only been tried i
     stet test --thorough --scripts    # a few of the tests need Chromium
     stet release                      # writes the site to site/dist
 
+## Questions for the owner
+- **Is hurrying a decision?** Here it is, so "came to a green gate" can become "crept past a green gate" between closing and reopening, with no button pressed. The alternative is that a passage keeps its words until a choice is made.
+- **Is reading ahead in something that's already been opened a hurry?** Here it isn't, so a reader can reopen a later passage, or decide in one, while avoiding something earlier, and the lane doesn't bend. The alternative is to bend it, but then reopening could change the text.
+- **Should the earlier sentences outlast a saved walk that can't be read?** Here they're set aside with it, and the reader isn't told. The alternative is to save them separately.
+
 ## The rules, and how they're kept
 
 The proofs are about the walk, and about which lines are told. None of them reads English or covers what a view draws, and none says anything about a call that panics.
