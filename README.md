@@ -13,10 +13,14 @@ It's written in Stet, whose pages are experimental, and it has only been tried i
     stet test --thorough --scripts    # a few of the tests need Chromium
     stet release                      # writes the site to site/dist
 
-## Questions for the owner
-- **Is hurrying a decision?** Here it is, so "came to a green gate" can become "crept past a green gate" between closing and reopening, with no button pressed. The alternative is that a passage keeps its words until a choice is made.
-- **Is reading ahead in something that's already been opened a hurry?** Here it isn't, so a reader can reopen a later passage, or decide in one, while avoiding something earlier, and the lane doesn't bend. The alternative is to bend it, but then reopening could change the text.
-- **Should the earlier sentences outlast a saved walk that can't be read?** Here they're set aside with it, and the reader isn't told. The alternative is to save them separately.
+## Evenings
+- **An evening** is a walk as it last stood at home: its decisions, its bends in order, and which passages had ever been opened. It's kept when that walk ends, even if the walker has since gone back down the lane. Two are the same only if all three match, and a repeat moves to the top.
+- **Evenings** lists them newest first, each with its sentence and a tally of its decisions and passages. The ending shows its own tally, and lists the others. A sentence that an earlier version kept stays in the list, and doesn't open.
+- **Reading one** changes nothing. It opens folded, beside its own lane, and only the phrases that were opened on that walk unfold, to the words that they had at home. **Walk on from here** ends the walk in progress as **Start over** does, and puts a copy of the evening in its place.
+- **Copy a link** gives an address that holds the evening itself, if it has at most 200 bends. A visitor adds it to their list by **Keep this evening**. A link is refused if its evening is cut short, isn't at home, has more bends than that, or breaks a rule that a saved walk must keep.
+- **No evening is lost** except by **Forget this evening**, which asks first. They outlast a saved walk that can't be read, and one that can't be read costs only itself. The reader is told of either loss.
+
+On a phone, every avoided matter can be read without scrolling sideways, and the picture doesn't cover a button that has the focus.
 
 ## The rules, and how they're kept
 
@@ -32,12 +36,13 @@ Each line of the story lists the facts that it relies on, such as "the gate was 
 - **Neither:** that the list reads the English rightly, or that the rest of the prose is consistent. A line that has no fact and no listed phrase could say anything. Those were checked by reading.
 
 ### Closing and reopening a passage restores its text, unless an earlier decision has changed it
-A passage can also be changed by a decision inside it. Hurrying past something counts as a decision: the decision to put it off.
+A passage can also be changed by a decision inside it. Hurrying past something is a decision: the decision to put it off.
 - **Proved:** closing a passage and opening it again leaves the walk, and what's open, exactly as they were. Closing or opening one passage opens or closes no other, and deciding opens or closes none. Walking to a stop or facing a matter opens just its passage and those around it, and closes none. However much happens in between, reopening doesn't move the walker or change the walk.
 - **Proved:** no number of decisions and hurries beyond a passage's end can change its lines, or the words of its summary and its outcome.
 - **Tested,** on generated readings: the words of its details come back the same too, with the phrases in them filled in.
 
 ### New bends arise only from matters that the walker has noticed and left unresolved
+Reopening a later passage, or deciding in one, never bends the lane.
 - **Proved,** of every method of a walk or a reading, including one that's added later: a new bend is for a matter that was already noticed and unresolved, and that the walker has just passed. No bend is lost. Starting over replaces the whole reading, and is outside that.
 - **Proved:** opening a phrase for the first time, walking to a stop and facing a matter each add exactly one bend for each such matter that they pass, and no other step adds any. Only opening a phrase makes the walker notice anything, and the walker is never home with a noticed matter unresolved.
 - **Proved:** the walker has noticed Mrs. Okoro, the dog or Plot Nine just when that one's own phrase has been opened, by whatever means.
