@@ -24,6 +24,13 @@ h2 {
   padding-bottom: 2rem;
 }
 
+.tally {
+  margin: -1rem 0 1.4rem;
+  color: var(--faint-ink);
+  font-size: 1rem;
+  font-style: italic;
+}
+
 .ending h2 {
   margin-top: 2.2rem;
 }

@@ -1,6 +1,7 @@
 // What's shown around the sentence once the story has been folded at home.
 import icons { Icon }
 import widgets/toasts
+import ./evening { Evening }
 import ./session
 import ./telling { sentence }
 import ./walk { Walk }
@@ -16,7 +17,10 @@ pub view Beginning() {
 pub view Ending() {
   live others = session.evenings.filter(evening => evening != sentence(session.walk))
 
+  tonight = Evening.of(session.reading) else return
+
   <section class="ending">
+    <p class="tally">{tonight.tally()}</p>
     <div class="row">
       <button on.click={copy_sentence()}><Icon name={icons.clipboard}/>"Copy the sentence"</button>
       <button on.click={session.start_over()}>

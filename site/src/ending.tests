@@ -1,6 +1,7 @@
 import test_tabs { css, open_tab, wait }
 import ./helpers {
-  click_all, find_the_letter, fold_up, go_the_short_way, short_way, status_line, story,
+  click_all, find_the_letter, fold_up, go_the_long_way, go_the_short_way, long_way, short_way,
+  status_line, story,
 }
 
 with test_tabs
@@ -52,4 +53,15 @@ test "something that's noticed after getting home still has to be faced" {
   expect tab.is_visible("was still not home") and not tab.is_visible("a blue door")
   click_all(tab, ["Ask about that morning", "Go home"])
   expect tab.is_visible("a blue door") and tab.is_visible("Fold the story")
+}
+
+test "the ending shows its own tally" {
+  tab = open_tab("/")
+  go_the_short_way(tab)
+  fold_up(tab)
+  expect tab.texts(css(".tally")) == ["1 of 4 decisions, 3 passages"]
+  tab.click("Walk it again")
+  go_the_long_way(tab)
+  fold_up(tab)
+  expect story(tab) == long_way and tab.texts(css(".tally")) == ["2 of 4 decisions, 8 passages"]
 }

@@ -45,6 +45,17 @@ pub fn go_the_short_way(tab: BrowserTab) {
   click_all(tab, ["Face Nell’s message", "Call her, without listening", "Go home"])
 }
 
+pub const long_way =
+  "One October evening I got off the bus, hurried up the lane, put off my sister’s message, went "
+    + "two bends out of my way, picked pears with Mrs. Okoro, finally listened to my sister twice, "
+    + "and came home humming."
+
+pub fn go_the_long_way(tab: BrowserTab) {
+  find_the_letter(tab)
+  click_all(tab, ["Hurry home", "Hold the ladder for her"])
+  click_all(tab, ["Face Nell’s message", "Just listen", "Go home"])
+}
+
 pub fn fold_up(tab: BrowserTab) {
   tab.click("Fold the story")
   wait(1s)

@@ -29,6 +29,16 @@ pub Reading is Json
 
 pub fn Reading.new() -> Reading { Reading { walk: Walk(), opened: Set(), seen: Set() } }
 
+// The same reading with just these passages open, leaving out any that have never been.
+pub fn Reading.with_open(self, passages: Set<Passage>) -> Reading {
+  claim identical(result.walk, @walk) and identical(result.seen, @seen)
+  claim every passage: Passage {
+    result.opened.has(passage) == (passages.has(passage) and @seen.has(passage))
+  }
+
+  Reading { ..self, opened: passages.intersection(@seen) }
+}
+
 // Opening a passage for the first time takes the walker there. After that it's only remembering.
 pub fn Reading.open(edit self, passage: Passage) {
   spec before = old self
