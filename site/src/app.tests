@@ -40,7 +40,7 @@ test "finished walks are remembered once each, and abandoned ones aren't" {
 
   click_all(tab, ["Hurry home", "Start over", "Go back", "Hurry home", "Just listen", "Go home"])
   fold_up(tab)
-  expect tab.texts(css(".ending li")) == [short_way]
+  expect tab.texts(css(".ending .sentence")) == [short_way]
 }
 
 test "a finished walk is remembered even if the reader looks back into it before starting over" {
@@ -50,7 +50,7 @@ test "a finished walk is remembered even if the reader looks back into it before
   click_all(tab, ["got off the bus", "Start over", "Go back"])
   click_all(tab, ["Hurry home", "Just listen", "Go home"])
   fold_up(tab)
-  expect tab.texts(css(".ending li")) == [short_way]
+  expect tab.texts(css(".ending .sentence")) == [short_way]
 }
 
 test "two tabs take turns at the same walk" {

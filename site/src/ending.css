@@ -35,23 +35,6 @@ h2 {
   margin-top: 2.2rem;
 }
 
-ul {
-  margin: 0;
-  padding: 0;
-  list-style: none;
-}
-
-li {
-  padding: 0.55rem 0;
-  border-bottom: 1px solid var(--rule);
-  color: var(--faint-ink);
-  font-size: 1.05rem;
-}
-
-li:last-child {
-  border: 0;
-}
-
 @keyframes settle {
   from { opacity: 0; }
 }

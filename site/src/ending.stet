@@ -2,6 +2,8 @@
 import icons { Icon }
 import widgets/toasts
 import ./evening { Evening }
+import ./evening_list { EveningList }
+import ./saving
 import ./session
 import ./telling { sentence }
 import ./walk { Walk }
@@ -15,9 +17,8 @@ pub view Beginning() {
 }
 
 pub view Ending() {
-  live others = session.evenings.filter(evening => evening != sentence(session.walk))
-
   tonight = Evening.of(session.reading) else return
+  others = saving.kept.filter(entry => entry != :evening(tonight))
 
   <section class="ending">
     <p class="tally">{tonight.tally()}</p>
@@ -28,11 +29,9 @@ pub view Ending() {
         "Walk it again"
       </button>
     </div>
-    if not @others.is_empty() {
+    if not others.is_empty() {
       <h2>"On other evenings"</h2>
-      <ul>
-        for evening in @others { <li>{evening}</li> }
-      </ul>
+      <EveningList entries={others}/>
     }
   </section>
 }

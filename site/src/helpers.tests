@@ -56,6 +56,8 @@ pub fn go_the_long_way(tab: BrowserTab) {
   click_all(tab, ["Face Nell’s message", "Just listen", "Go home"])
 }
 
+pub fn start_over(tab: BrowserTab) { click_all(tab, ["Start over", "Go back"]) }
+
 pub fn fold_up(tab: BrowserTab) {
   tab.click("Fold the story")
   wait(1s)

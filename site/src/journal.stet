@@ -1,47 +1,63 @@
-// What the browser keeps between visits: the walk in progress, and how earlier ones came out.
+// What the browser saves of the walk in progress.
 import json { Json }
+import ./evening { Evening }
 import ./reading { Reading }
-import ./telling { sentence }
+import ./shelf { Entry }
 
 pub type Journal {
   pub readonly reading: Reading = Reading(),
-  pub readonly evenings: List<Text> = [],
-  // Looking back into a finished story can take the walker away from home, with this sentence.
+  // Looking back into a finished story can take the walker away from home, with this evening.
+  last_at_home: Evening? = none,
+  // A walk that has ended waits here until the shelf has been saved with it. The oldest is first.
+  finished: List<Entry> = [],
+  // An earlier version saved only sentences: those it kept, newest first, and this walk's own.
+  sentences: List<Text> = [],
   left_home_with: Text? = none,
 }
-  // No earlier evening is lost, whatever the method.
-  claim every method {
-    every evening in old @evenings { @evenings.has(evening) }
+  // Nothing is dropped while it waits for the shelf, whatever the method.
+  claim every method except [hand_over] {
+    every entry in (old self).unshelved() { @unshelved().has(entry) }
   }
 
-pub Journal is Json
+pub Journal is Json { sentences as "evenings" }
 
 pub fn Journal.new() -> Journal { Journal {} }
 
-// The sentence as it was when the walker was last at home, if they ever were on this walk.
-fn Journal.homecoming(self) -> Text? {
-  claim if @reading.walk.is_home() { result == sentence(@reading.walk) }
+// What's still to go on the shelf, oldest first.
+pub fn Journal.unshelved(self) -> List<Entry> {
+  @sentences.reversed().map(sentence => Entry.sentence(sentence)) + @finished
+}
 
-  if @reading.walk.is_home() { sentence(@reading.walk) } else { @left_home_with }
+pub fn Journal.hand_over(edit self, shelved: [Entry]) {
+  claim identical(@reading, old @reading) and @homecoming() == (old self).homecoming()
+  claim every entry in (old self).unshelved() { shelved.has(entry) or @unshelved().has(entry) }
+
+  @sentences.retain(sentence => not shelved.has(:sentence(sentence)))
+  @finished.retain(entry => not shelved.has(entry))
+}
+
+// The walk as it was when the walker was last at home, if they ever were.
+fn Journal.homecoming(self) -> Entry? {
+  claim if Evening.of(@reading) is some(evening) { result == Entry.evening(evening) }
+
+  if Evening.of(@reading) is some(evening) { return :evening(evening) }
+  if @last_at_home is some(evening) { :evening(evening) } else { :sentence(try @left_home_with) }
 }
 
 pub fn Journal.take_step(edit self, step: pure fn(edit Reading)) {
-  // Only being at home can replace the sentence that the walker came home with.
+  // Only being at home can replace the evening that the walker came home with.
   claim @reading.walk.is_home() or @homecoming() == (old self).homecoming()
 
-  @left_home_with = @homecoming()
+  if Evening.of(@reading) is some(evening) { @last_at_home = evening }
   step(edit @reading)
 }
 
-// A walk that got home leaves its sentence behind. The newest comes first, and none comes twice.
+// A walk that got home leaves its evening behind.
 pub fn Journal.start_over(edit self) {
-  claim if (old self).homecoming() is some(latest) { @evenings.first() == latest }
+  claim if (old self).homecoming() is some(latest) { @unshelved().last() == latest }
 
-  if @homecoming() is some(latest) {
-    @evenings.retain(evening => evening != latest)
-    @evenings.insert(0, latest)
-  }
-
+  if @homecoming() is some(latest) { @finished.push(latest) }
   @reading = Reading()
+  @last_at_home = none
   @left_home_with = none
 }

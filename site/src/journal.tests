@@ -1,73 +1,84 @@
-import ./matters { Choice }
-import ./outline { Topic }
+import ./matters { Choice, Matter }
+import ./outline { Passage }
+import ./samples { Move, make_move }
+import ./shelf { Shelf }
+import ./telling { sentence }
+
+fn end_walk(edit journal: Journal, edit shelf: Shelf) {
+  journal.start_over()
+  waiting = journal.unshelved()
+  for entry in waiting { shelf.keep(entry) }
+  journal.hand_over(waiting)
+}
+
+fn sentences_on(shelf: Shelf) -> List<Text> {
+  shelf.entries.map(entry => match entry {
+    :evening(evening) => evening.sentence()
+    :sentence(words) => words
+  })
+}
 
 test "earlier evenings are listed newest first, once each" {
-  var journal = Journal()
+  var journal = Journal(), shelf = Shelf()
   for choice in [Choice.call, Choice.listen, Choice.write, Choice.listen] {
     journal.take_step(reading => reading.choose(choice))
     journal.take_step(reading => reading.walk_to(5))
-    journal.start_over()
+    end_walk(edit journal, edit shelf)
   }
 
   endings = ["came home humming.", "take down the clock.", "make up the spare bed."]
-  expect journal.evenings.size == 3 and journal.reading == Reading()
-  for index, ending in endings { expect journal.evenings[index].ends_with(ending) }
+  expect shelf.entries.size == 3 and journal == Journal()
+  for index, ending in endings { expect sentences_on(shelf)[index].ends_with(ending) }
 }
 
 test "a walk that was saved at home by an earlier version keeps its sentence too" {
+  var shelf = Shelf()
   var journal = json.decode<Journal>("""
     \{"reading":\{"walk":\{"noticed":["message"],"decisions":[["message","listen"]],"bends":[],
     "position":5},"opened":[],"seen":[]},"evenings":["An earlier one."]}
     """)
   journal.take_step(reading => reading.walk_to(0))
-  journal.start_over()
-  expect journal.evenings.size == 2 and journal.evenings[0].ends_with("came home humming.")
+  end_walk(edit journal, edit shelf)
+  expect shelf.entries is [:evening(_), :sentence("An earlier one.")]
+  expect sentences_on(shelf)[0].ends_with("came home humming.")
 }
 
-type Step =
-  | go_home(Pick)  // This decides whatever is in the way first.
-  | hurry
-  | go_back(Pick)
-  | open(Topic)
-  | choose(Choice)
-  | fold
-  | start_over
+// None stands for starting over.
+type Steps = List<Move?> where it.size <= 20
 
-type Pick = Size where it < 3
-type Steps = List<Step> where it.size <= 20
+data Memory {
+  decisions: List<Choice?>,
+  bends: List<Matter>,
+  passages: Set<Passage>,
+  sentence: Text,
+}
 
-fn apply(edit reading: Reading, step: Step) {
-  match step {
-    :go_home(pick) => {
-      for matter in reading.walk.in_the_way(reading.walk.home()) {
-        reading.choose(matter.choices()[pick])
-      }
-
-      reading.walk_to(reading.walk.home())
-    }
-    :hurry => reading.walk_to(reading.walk.home())
-    :go_back(stop) => reading.walk_to(stop)
-    :open(topic) => reading.open(:topic(topic))
-    :choose(choice) => reading.choose(choice)
-    :fold => reading.fold()
-    :start_over => panic("starting over isn't a step within a reading")
+fn memory_of(reading: Reading) -> Memory {
+  Memory {
+    decisions: Matter.all.map(matter => reading.walk.decisions.get(matter)),
+    bends: reading.walk.bends,
+    passages: reading.seen,
+    sentence: sentence(reading.walk),
   }
 }
 
 test "each walk that ever got home leaves the last sentence that it had there" (steps: Steps) {
-  var journal = Journal(), expected = List<Text>()
-  var last_at_home: Text? = none
-  for step in steps + [:start_over] {
-    if step == :start_over {
-      journal.start_over()
-      if last_at_home.take() is some(last) {
-        expected = [last] + expected.filter(evening => evening != last)
-      }
+  var journal = Journal(), shelf = Shelf(), expected = List<Memory>()
+  var last_at_home: Memory? = none
+  for step in steps + [none] {
+    if step is some(move) {
+      journal.take_step(reading => make_move(edit reading, move))
+      if journal.reading.walk.is_home() { last_at_home = memory_of(journal.reading) }
     } else {
-      journal.take_step(reading => apply(edit reading, step))
-      if journal.reading.walk.is_home() { last_at_home = sentence(journal.reading.walk) }
+      end_walk(edit journal, edit shelf)
+      if last_at_home.take() is some(last) {
+        expected = [last] + expected.filter(memory => memory != last)
+      }
     }
 
-    expect journal.evenings == expected
+    expect expected == shelf.entries.map(entry => match entry {
+      :evening(evening) => memory_of(evening.reading)
+      :sentence(_) => panic("only the sentence was kept")
+    })
   }
 }

@@ -29,7 +29,9 @@ pub fn make_move(edit reading: Reading, move: Move) {
     :hurry => reading.walk_to(reading.walk.home())
     :go_back(stop) => reading.walk_to(stop)
     :open(topic) => reading.open(:topic(topic))
-    :find(matter) => for passage in crossroads(matter, reading.walk).path() { reading.open(passage) }
+    :find(matter) => for passage in crossroads(matter, reading.walk).path() {
+      reading.open(passage)
+    }
     :choose(choice) => reading.choose(choice)
     :fold => reading.fold()
   }

@@ -1,18 +1,14 @@
 // The page's state, and all that the reader can do to it.
-import storage
-import ./journal { Journal }
 import ./matters { Choice, Matter }
 import ./outline { Passage, crossroads, passage_at }
 import ./reading { Reading }
+import ./saving
 import ./walk { Walk }
 
 // What the reader's last step did to the story.
 pub type News = nothing | hurried_past(List<Matter>) | decided
 
-live saved = storage.slot("the-long-way-home", Journal(), on.outside_change: follow_other_tab())
-
-pub live reading = @saved.value.reading
-pub live evenings = @saved.value.evenings
+pub live reading = saving.in_progress
 pub live walk = @reading.walk
 pub live is_ended = @walk.is_home() and @reading.is_folded()
 pub var news = News.nothing
@@ -46,19 +42,20 @@ pub action fold() {
   skip if running
 
   await sleep(900ms)
-  _ = save(journal => journal.take_step(reading => reading.fold()))
+  _ = saving.change_walk(journal => journal.take_step(reading => reading.fold()))
   forget_changes()
   Window.focus("ending")
 }
 
 pub fn start_over() {
   fold.stop()
-  _ = save(journal => journal.start_over())
+  _ = saving.change_walk(journal => journal.start_over())
+  saving.shelve()
   forget_changes()
   Window.focus("sheet")
 }
 
-fn follow_other_tab() {
+pub fn follow_other_tab() {
   fold.stop()
   forget_changes()
 }
@@ -71,20 +68,9 @@ fn forget_changes() {
 fn take_step(step: pure fn(edit Reading)) {
   fold.stop()
   before = copy @walk
-  if not save(journal => journal.take_step(step)) { return forget_changes() }
+  if not saving.change_walk(journal => journal.take_step(step)) { return forget_changes() }
   @news = what_changed(before, @walk)
   if @news != :nothing { @earlier = before }
-}
-
-// A tab that was frozen may show a walk that's since been replaced. The reader never asked to
-// change the newer one, so then the tab only catches up, and this returns false.
-fn save(change: pure fn(edit Journal)) -> Bool {
-  shown = copy @reading
-  @saved.change(journal => {
-    is_current = journal.reading == shown
-    if is_current { change(edit journal) }
-    is_current
-  })
 }
 
 fn what_changed(before: Walk, after: Walk) -> News {

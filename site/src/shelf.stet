@@ -1,0 +1,54 @@
+// The evenings that have been kept. They're saved apart from the walk in progress, one to a line,
+// so that damage to the walk or to one evening reaches no other.
+import json { Json }
+import ./evening { Evening }
+
+// An earlier version kept only the sentence.
+pub type Entry = evening(Evening) | sentence(Text)
+pub Entry is Json
+
+pub type Shelf {
+  pub readonly entries: List<Entry>,
+  // These lines are saved again as they are, in case another version can read them.
+  pub readonly unreadable: List<Text>,
+}
+  // Only forgetting loses an evening. This binds a method that's added later too.
+  claim every method except [forget] {
+    every entry in old @entries { @entries.has(entry) }
+  }
+  claim every method { @unreadable == old @unreadable }
+
+pub Shelf is Json
+
+pub fn Shelf.new() -> Shelf { Shelf { entries: [], unreadable: [] } }
+
+// The newest comes first, and a repeat moves to the top.
+pub fn Shelf.keep(edit self, entry: Entry) {
+  claim @entries == [entry] + (old @entries).filter(other => other != entry)
+
+  @entries = [entry] + @entries.filter(other => other != entry)
+}
+
+pub fn Shelf.forget(edit self, evening: Evening) {
+  claim every entry: Entry {
+    @entries.has(entry) == ((old @entries).has(entry) and entry != :evening(evening))
+  }
+
+  @entries.retain(entry => entry != :evening(evening))
+}
+
+pub fn write_shelf(shelf: Shelf) -> Text {
+  (shelf.entries.map(entry => json.encode(entry)) + shelf.unreadable).join("\n")
+}
+
+pub fn read_shelf(text: Str) -> Shelf? {
+  var shelf = Shelf()
+  for line in text.lines() {
+    match json.try_decode<Entry>(line) {
+      some(entry) => shelf.entries.push(entry)
+      none => shelf.unreadable.push(line)
+    }
+  }
+
+  shelf
+}
