@@ -3,6 +3,7 @@ import widgets/toasts
 import widgets/tooltips
 import ./controls { Controls }
 import ./ending { Beginning, Ending }
+import ./losses { Losses }
 import ./picture/scene { Scene }
 import ./prose { Story, Synopsis }
 import ./session
@@ -16,6 +17,7 @@ view Page() {
           <button class="ghost small" on.click={confirm_start_over()}>"Start over"</button>
         }
       </header>
+      <Losses/>
       <div class="sheet" id="sheet" tabindex="-1">
         if session.is_ended { <Beginning/> }
         <Story/>

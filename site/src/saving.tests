@@ -77,3 +77,89 @@ test "an evening that there was no room to save is shelved once there is" {
   tab.reload()
   expect listed_at_ending(tab) == [short_way, short_tally]
 }
+
+fn keep_both_ways(tab: BrowserTab) {
+  go_the_short_way(tab)
+  start_over(tab)
+  go_the_long_way(tab)
+  start_over(tab)
+}
+
+fn losses(tab: BrowserTab) -> List<Text> { tab.texts(css(".losses p")) }
+
+const walk_lost = "Your saved walk couldn’t be read, so it starts again at the bus stop."
+
+test "evenings outlast a saved walk that can't be read, and the reader is told" {
+  tab = open_tab("/")
+  keep_both_ways(tab)
+  tab.click("Hurry home")
+  expect losses(tab) == []
+  saved = tab.stored(:local, "the-long-way-home") else panic("nothing was saved")
+  spoiled = each<Text>("nonsense", "", saved.replace(`"bends":["message"]`, `"bends":["dog"]`))
+  is_heard = each(false, true)
+  tab.store(:local, "the-long-way-home", spoiled, is_heard: is_heard)
+  if not is_heard { tab.reload() }
+  expect losses(tab) == [walk_lost] and tab.is_visible("walked home")
+  expect listed_at_ending(tab) == [long_way, long_tally, short_way, short_tally]
+  expect tab.stored(:local, "the-long-way-home.unread") == spoiled
+  tab.click("Dismiss")
+  expect losses(tab) == []
+}
+
+test "a tab that only finds its walk spoiled at the next click says so too" {
+  tab = open_tab("/")
+  if each(false, true) { tab.click("Walk on") }
+  spoiled = earlier_save().replace(`"position":0`, `"position":99`)
+  tab.store(:local, "the-long-way-home", spoiled, is_heard: false)
+  tab.click("got off the bus")
+  expect losses(tab) == [walk_lost] and listed_at_ending(tab) == [long_way, short_way]
+}
+
+test "an earlier version's sentences outlast its spoiled walk" {
+  tab = open_tab_on(earlier_save().replace(`"position":0`, `"position":99`))
+  expect losses(tab) == [walk_lost]
+  tab.store(:local, "the-long-way-home", "nonsense")
+  tab.reload()
+  expect listed_at_ending(tab) == [long_way, short_way]
+}
+
+test "an evening that can't be read costs only itself, and the reader is told once" {
+  tab = open_tab("/")
+  keep_both_ways(tab)
+  tab.click("got off the bus")
+  shelf = tab.stored(:unsent, "the-long-way-home-evenings") else panic("nothing was saved")
+  damage = each(`"position":3`, `"position":70`, `"posit`)
+  tab.store(:unsent, "the-long-way-home-evenings", shelf.replace(`"position":7`, damage))
+  tab.reload()
+  expect losses(tab) == ["1 saved evening couldn’t be read."]
+  expect tab.is_visible("the old wooden shelter")
+  tab.click("Dismiss")
+  tab.reload()
+  expect losses(tab) == [] and listed_at_ending(tab) == [short_way, short_tally]
+
+  tab.click("Walk it again")
+  tab.reload()
+  expect losses(tab) == [] and listed_at_ending(tab).size == 4
+  expect tab.stored(:unsent, "the-long-way-home-evenings")?.contains("pick_pears") == true
+}
+
+test "the walk carries on if only the evening that it last had at home can't be read" {
+  tab = open_tab("/")
+  go_the_short_way(tab)
+  tab.click("got off the bus")
+  saved = tab.stored(:local, "the-long-way-home") else panic("nothing was saved")
+  tab.store(:local, "the-long-way-home", saved.replace(`"position":5`, `"position":4`))
+  expect losses(tab) == ["1 saved evening couldn’t be read."]
+  expect tab.is_visible("called my sister") and tab.is_visible("the old wooden shelter")
+}
+
+test "a new walk goes on after a spoiled one is dismissed, even if it can't be saved" {
+  tab = open_blank_tab()
+  spoiled = each<Text>("nonsense", earlier_save().replace(`"position":0`, `"position":99`))
+  tab.store(:local, "the-long-way-home", spoiled)
+  tab.set_storage_full(each(false, true))
+  tab.visit("/")
+  tab.click(css(".losses button"))
+  go_the_short_way(tab)
+  expect status_line(tab) == "You are home." and losses(tab) == []
+}

@@ -50,7 +50,6 @@ pub action fold() {
 pub fn start_over() {
   fold.stop()
   _ = saving.change_walk(journal => journal.start_over())
-  saving.shelve()
   forget_changes()
   Window.focus("sheet")
 }

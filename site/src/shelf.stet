@@ -7,6 +7,8 @@ import ./evening { Evening }
 pub type Entry = evening(Evening) | sentence(Text)
 pub Entry is Json
 
+pub fn Entry.holds(self, evening: Evening) -> Bool { self is :evening(kept) and kept == evening }
+
 pub type Shelf {
   pub readonly entries: List<Entry>,
   // These lines are saved again as they are, in case another version can read them.
@@ -34,7 +36,7 @@ pub fn Shelf.forget(edit self, evening: Evening) {
     @entries.has(entry) == ((old @entries).has(entry) and entry != :evening(evening))
   }
 
-  @entries.retain(entry => entry != :evening(evening))
+  @entries.retain(entry => not entry.holds(evening))
 }
 
 pub fn write_shelf(shelf: Shelf) -> Text {
