@@ -12,6 +12,7 @@ pub type Reading {
   pub readonly seen: Set<Passage>,
 }
   claim every passage in @opened { @seen.has(passage) }
+  claim every passage in @seen { passage.exists(@walk) }
   // Apart from the message, the walker has noticed just what the reader has been shown.
   claim @walk.noticed.has(:neighbor) == @seen.has(:topic(:neighbor))
   claim @walk.noticed.has(:dog) == @seen.has(:topic(:dog))
@@ -28,6 +29,15 @@ pub type Reading {
 pub Reading is Json
 
 pub fn Reading.new() -> Reading { Reading { walk: Walk(), opened: Set(), seen: Set() } }
+
+// The folded reading that has shown these passages of a walk, unless that breaks its rules.
+pub fn Reading.of(walk: Walk, seen: Set<Passage>) -> Reading? {
+  is_possible = seen.all(passage => passage.exists(walk))
+    and walk.noticed.has(:neighbor) == seen.has(:topic(:neighbor))
+    and walk.noticed.has(:dog) == seen.has(:topic(:dog))
+    and walk.noticed.has(:garden) == seen.has(:topic(:plot))
+  if is_possible { Reading { walk, opened: Set(), seen } } else { none }
+}
 
 // The same reading with just these passages open, leaving out any that have never been.
 pub fn Reading.with_open(self, passages: Set<Passage>) -> Reading {

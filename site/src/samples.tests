@@ -44,3 +44,14 @@ pub fn evening_after(moves: [Move]) -> Evening {
   make_move(edit reading, :go_home(0))
   Evening.of(reading) else panic("the walker didn't get home")
 }
+
+// Every passage has been opened, and the message was hurried past this many times.
+pub fn evening_with_bends(count: Int) -> Evening {
+  var moves = List<Move>()
+  for matter in [Matter.neighbor, :dog, :garden] {
+    moves += [:find(matter), :choose(matter.choices()[0])]
+  }
+
+  moves += List.filled(count, Move.hurry) + [:choose(:call)]
+  evening_after(moves + Topic.all[1..].map(topic => Move.open(topic)))
+}

@@ -79,6 +79,13 @@ pub fn Walk.new() -> Walk {
   Walk { noticed: Set.of([Matter.message]), decisions: Map(), bends: [], position: 0 }
 }
 
+// The walk that got home with these decisions and bends, unless they break its rules.
+pub fn Walk.at_home(decisions: Map<Matter, Choice>, bends: [Matter]) -> Walk? {
+  is_whole = decisions.has(:message) and bends.all(matter => decisions.has(matter))
+  if not is_whole or decisions.any((matter, choice) => choice.matter != matter) { return none }
+  Walk { noticed: Set.of(decisions.keys()), decisions, bends, position: village_stops + bends.size }
+}
+
 pub fn Walk.home(self) -> Int { village_stops + @bends.size }
 
 pub fn Walk.is_home(self) -> Bool {
