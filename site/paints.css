@@ -105,6 +105,8 @@
 .waiting .beacon { opacity: 0.75; animation: beckon 2s ease-in-out infinite alternate }
 .stop:hover .beacon, .stop:focus-visible .beacon { opacity: 1; animation: none }
 .stop:focus-visible .beacon { stroke: #fff; stroke-width: 4 }
+.stop[aria-disabled="true"] { cursor: default; opacity: 1 }
+.stop[aria-disabled="true"] .beacon { opacity: 0 }
 .echo, .house { --shade: #101b52 calc(var(--dusk) * 0.3%) }
 
 /* The walker stays bright enough to find in the dark. */

@@ -28,6 +28,16 @@ body {
   grid-template-columns: min(46vw, 100dvh) 1fr;
 }
 
+/* An evening is on cooler paper, so that it can't be taken for the walk in progress. */
+.visiting {
+  --paper: light-dark(#e9edf6, #121a33);
+  --raised: light-dark(#f8faff, #1e2848);
+  --faint-ink: light-dark(#555d74, #a3abc4);
+  --rule: light-dark(#c3cbe0, #36426b);
+  --rust: light-dark(#33509a, #a9c1ff);
+  background: var(--paper);
+}
+
 .picture {
   position: sticky;
   top: 0;
@@ -57,7 +67,7 @@ body {
   outline: none;
 }
 
-:is(.moves, .ending) button {
+:is(.moves, .actions) button {
   border: 1px solid var(--rule);
   border-radius: 1.2rem;
   background: var(--raised);
@@ -65,20 +75,19 @@ body {
   font-size: 1rem;
 }
 
-:is(.moves, .ending) button:hover {
+:is(.moves, .actions) button:hover {
   border-color: var(--rust);
 }
 
 main > header {
   display: flex;
   align-items: center;
-  justify-content: space-between;
   min-height: 4.5rem;
   padding: 0 var(--gutter);
 }
 
 h1 {
-  margin: 0;
+  margin: 0 auto 0 0;
   color: var(--faint-ink);
   font-size: 0.9rem;
   font-weight: 400;
@@ -100,7 +109,7 @@ h1 {
   }
 
   /* While the story is one short sentence, there's room to see all the way home. */
-  :root:not(:has(.fold, .ending)) {
+  :root:not(:has(.fold, .ending, .visiting, .losses)) {
     --strip: min(52dvh, 120vw);
   }
 

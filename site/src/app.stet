@@ -1,32 +1,41 @@
 import widgets/dialog
 import widgets/toasts
 import widgets/tooltips
-import ./controls { Controls }
+import ./controls { Controls, VisitControls }
 import ./ending { Beginning, Ending }
+import ./evening_list { Evenings }
 import ./losses { Losses }
 import ./picture/scene { Scene }
 import ./prose { Story, Synopsis }
+import ./saving
 import ./session
+import ./visit
+import ./visit_views { Visit }
 
 view Page() {
-  <div class="page">
+  <div class="page" class.visiting={visit.is_on}>
     <main>
       <header>
         <h1>"The Long Way Home"</h1>
-        if not session.reading.seen.is_empty() and not session.is_ended {
+        if not saving.kept.is_empty() { <Evenings/> }
+        if not visit.is_on and not session.reading.seen.is_empty() and not session.is_ended {
           <button class="ghost small" on.click={confirm_start_over()}>"Start over"</button>
         }
       </header>
       <Losses/>
       <div class="sheet" id="sheet" tabindex="-1">
-        if session.is_ended { <Beginning/> }
-        <Story/>
-        if session.is_ended { <Ending/> }
+        if visit.is_on {
+          <Visit/>
+        } else {
+          if session.is_ended { <Beginning/> }
+          <Story/>
+          if session.is_ended { <Ending/> }
+        }
       </div>
-      <Controls/>
+      if visit.is_on { <VisitControls/> } else { <Controls/> }
     </main>
     <aside class="picture">
-      <Scene/>
+      <Scene key={visit.is_on}/>
       if not session.reading.is_folded() { <Synopsis/> }
     </aside>
     <tooltips.Tooltips/>

@@ -63,7 +63,15 @@
   margin-left: 0;
 }
 
-.moves .fold-up {
+.moves:has(.way-back) {
+  flex-wrap: wrap;
+}
+
+.way-back {
+  margin-left: auto;
+}
+
+.moves :is(.fold-up, .way-back) {
   border-color: var(--rust);
   background: var(--rust);
   color: var(--paper);
@@ -110,6 +118,11 @@
   .controls .moves button {
     padding-inline: 0.55rem;
     font-size: 0.9rem;
+  }
+
+  .controls .moves:has(.way-back) button {
+    padding-inline: 0.4rem;
+    font-size: clamp(0.75rem, 3.9vw, 0.9rem);
   }
 
   .moves :global(svg) {

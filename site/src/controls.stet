@@ -3,6 +3,7 @@ import icons { Icon }
 import ./matters { Matter }
 import ./session
 import ./story/hill { count_bends }
+import ./visit
 import ./walk { Walk }
 
 pub view Controls() {
@@ -39,6 +40,23 @@ pub view Controls() {
           </button>
         }
       </div>
+    </div>
+  </footer>
+}
+
+pub view VisitControls() {
+  <footer class="controls">
+    <p role="status">"Your own walk is just as you left it."</p>
+    <div class="moves">
+      if visit.evening is not none {
+        <button on.click={visit.unfold_all()}>
+          <Icon name={icons.unfold_vertical}/>"Unfold it all"
+        </button>
+        <button on.click={visit.fold()}><Icon name={icons.fold_vertical}/>"Fold the story"</button>
+      }
+      <button class="way-back" on.click={visit.leave()}>
+        <Icon name={icons.footprints}/>"Back to my walk"
+      </button>
     </div>
   </footer>
 }

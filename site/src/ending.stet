@@ -6,6 +6,7 @@ import ./evening_list { EveningList }
 import ./saving
 import ./session
 import ./telling { sentence }
+import ./visit
 import ./walk { Walk }
 
 pub view Beginning() {
@@ -22,7 +23,7 @@ pub view Ending() {
 
   <section class="ending">
     <p class="tally">{tonight.tally()}</p>
-    <div class="row">
+    <div class="row actions">
       <button on.click={copy_sentence()}><Icon name={icons.clipboard}/>"Copy the sentence"</button>
       <button on.click={session.start_over()}>
         <Icon name={icons.rotate_ccw}/>
@@ -31,7 +32,7 @@ pub view Ending() {
     </div>
     if not others.is_empty() {
       <h2>"On other evenings"</h2>
-      <EveningList entries={others}/>
+      <EveningList entries={others} on.open={visit.open(value)}/>
     }
   </section>
 }

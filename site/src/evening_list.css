@@ -22,3 +22,22 @@ small {
   font-size: 0.9rem;
   font-style: italic;
 }
+
+button.sentence {
+  color: var(--ink);
+  font: inherit;
+  text-align: start;
+  text-decoration: underline solid var(--rule) 1px;
+  text-underline-offset: 0.2em;
+  white-space: normal;
+}
+
+button.sentence:hover {
+  color: var(--rust);
+}
+
+header {
+  display: flex;
+  align-items: center;
+  justify-content: space-between;
+}

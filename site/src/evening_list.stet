@@ -1,13 +1,38 @@
 // The list of kept evenings.
+import widgets/dialog
+import ./evening { Evening }
+import ./saving
 import ./shelf { Entry }
+import ./visit
 
-pub view EveningList(entries: [Entry]) {
+pub view Evenings() {
+  var is_open = false
+
+  <button class="ghost small" on.click={@is_open = true}>"Evenings"</button>
+  if @is_open {
+    <dialog.Dialog aria-label="Kept evenings" on.close={@is_open = false}>
+      <header>
+        <h2>"Your evenings"</h2>
+        <button class="ghost small" on.click={@is_open = false}>"Close"</button>
+      </header>
+      <EveningList
+        entries={saving.kept}
+        on.open={
+          @is_open = false
+          visit.open(value)
+        }
+      />
+    </dialog.Dialog>
+  }
+}
+
+pub view EveningList(entries: [Entry], on.open: Evening) {
   <ul class="evenings">
     for index, entry in entries key index {
       <li>
         match entry {
           :evening(evening) => {
-            <span class="sentence">{evening.sentence()}</span>
+            <button class="plain sentence" on.click={on.open(evening)}>{evening.sentence()}</button>
             <small>{evening.tally()}</small>
           }
           :sentence(sentence) => <span class="sentence">{sentence}</span>

@@ -62,3 +62,19 @@ pub fn fold_up(tab: BrowserTab) {
   tab.click("Fold the story")
   wait(1s)
 }
+
+pub const short_tally = "1 of 4 decisions, 3 passages"
+pub const long_tally = "2 of 4 decisions, 8 passages"
+
+// Each sentence under "Evenings", followed by its tally if it has one.
+pub fn listed(tab: BrowserTab) -> List<Text> {
+  tab.click("Evenings")
+  texts = tab.texts(css("dialog .sentence, dialog small"))
+  tab.click("Close")
+  texts
+}
+
+pub fn open_evening(tab: BrowserTab, sentence: Str) {
+  tab.click("Evenings")
+  tab.click(css("dialog button", text: sentence))
+}

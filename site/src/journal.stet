@@ -37,6 +37,7 @@ pub fn rescue(text: Str) -> (Journal, Loss) {
     sentences: legible_items<Text>(saved, "evenings"),
     left_home_with: legible<Text>(saved, "left_home_with"),
   }
+
   if reading is not none { return (journal, :evening) }
   journal.start_over()
   (journal, :walk)

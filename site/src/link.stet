@@ -79,3 +79,22 @@ pub fn decode(code: Str) -> Evening? {
 
   Evening.of(try Reading.of(try Walk.at_home(decisions, bends), seen))
 }
+
+// An address ends with "#kept=CODE" if it was opened from the list, and "#sent=CODE" in a link.
+pub type Source = kept | sent
+pub data Address { source: Source, evening: Evening? }
+
+// This is none for a fragment that isn't even the start of either.
+pub fn parse(fragment: Str) -> Address? {
+  if fragment.is_empty() { return none }
+  for source in Source.all {
+    mark = "{source.name}="
+    if fragment.strip_prefix(mark) is some(code) {
+      return Address { source, evening: decode(code) }
+    }
+
+    if mark.starts_with(fragment) { return Address { source, evening: none } }
+  }
+
+  none
+}

@@ -11,7 +11,9 @@ pub view Losses() {
         if @is_walk_lost {
           <p>"Your saved walk couldn’t be read, so it starts again at the bus stop."</p>
         }
-        if @evenings > 0 { <p>"{@evenings.with_noun("saved evening")} couldn’t be read."</p> }
+        if @evenings > 0 {
+          <p>"{@evenings.with_noun("saved evening")} couldn’t be read."</p>
+        }
       </div>
       <button class="ghost small" on.click={saving.dismiss_losses()}>"Dismiss"</button>
     </div>

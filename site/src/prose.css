@@ -8,7 +8,8 @@
   font-size: clamp(1.3rem, 2vw, 1.7rem);
 }
 
-.story.ended {
+.story.ended,
+.story.evening:not(:has(.fold)) {
   font-size: clamp(1.3rem, 2.25vw, 2rem);
 }
 
@@ -145,11 +146,16 @@
   box-shadow: none;
 }
 
-.choices button:hover,
+.choices button:where(:not([aria-disabled="true"])):hover,
 .choices button[aria-pressed="true"] {
   border-color: var(--rust);
   background: var(--rust);
   color: var(--paper);
+}
+
+/* An evening's choices can't be pressed, but they're still there to be read. */
+.choices button[aria-disabled="true"] {
+  opacity: 1;
 }
 
 .outcome {

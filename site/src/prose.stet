@@ -3,11 +3,13 @@ import ./matters { Matter }
 import ./outline { Passage, crossroads }
 import ./session
 import ./telling { Piece }
+import ./visit
 
 pub view Story() {
   <article
     class="story"
     class.ended={session.is_ended}
+    class.evening={visit.is_on}
     class.folding={session.fold.running}
     aria-label="The story"
   >
@@ -35,6 +37,9 @@ view Details(passage: Passage) {
     is_new = @changes.has(piece)
     match piece {
       :words(words) => <span class.rewritten={is_new}>{words}</span>
+      :phrase(inner, _, _) if visit.is_on and not session.reading.seen.has(inner) => <span>
+        {piece.text()}
+      </span>
       :phrase(inner, words, punctuation) => {
         <Phrase passage={inner} words={words} is_new={is_new}/>
         {punctuation}
@@ -48,7 +53,7 @@ view Details(passage: Passage) {
 view Phrase(passage: Passage, words: Str, is_new: Bool) {
   <span
     class="phrase"
-    class.unread={not session.reading.seen.has(passage)}
+    class.unread={visit.is_on or not session.reading.seen.has(passage)}
     role="button"
     tabindex="0"
     aria-expanded={session.reading.opened.has(passage)}
@@ -95,7 +100,11 @@ view Choices(matter: Matter) {
     aria-label="What to do about {matter.title}"
   >
     for choice in matter.choices() {
-      <button aria-pressed={@chosen == choice} on.click={session.choose(choice)}>
+      <button
+        aria-pressed={@chosen == choice}
+        aria-disabled={visit.is_on}
+        on.click={session.choose(choice)}
+      >
         {choice.label}
       </button>
     }

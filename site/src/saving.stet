@@ -7,7 +7,7 @@ import ./shelf { Shelf, read_shelf, write_shelf }
 
 const walk_key = "the-long-way-home"
 
-live saved_walk = storage.slot(walk_key, Journal(), on.outside_change: session.follow_other_tab())
+live saved_walk = storage.slot(walk_key, Journal(), on.outside_change: session.interrupt())
 
 // This area outlasts a browser that's killed.
 live saved_shelf = storage.slot(

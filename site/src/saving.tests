@@ -1,7 +1,7 @@
 import test_tabs { BrowserTab, css, open_blank_tab, open_tab }
 import ./helpers {
-  click_all, fold_up, go_the_long_way, go_the_short_way, long_way, short_way, start_over,
-  status_line,
+  click_all, fold_up, go_the_long_way, go_the_short_way, listed, long_tally, long_way, open_evening,
+  short_tally, short_way, start_over, status_line,
 }
 
 with test_tabs
@@ -35,9 +35,6 @@ fn listed_at_ending(tab: BrowserTab) -> List<Text> {
   fold_up(tab)
   tab.texts(css(".ending .sentence, .ending small"))
 }
-
-const short_tally = "1 of 4 decisions, 3 passages"
-const long_tally = "2 of 4 decisions, 8 passages"
 
 test "an earlier version's walk carries on, and its sentences stay in order" {
   tab = open_tab_on(earlier_save().replace(`"evenings":[`, `"evenings":["A newer one.",`))
@@ -162,4 +159,24 @@ test "a new walk goes on after a spoiled one is dismissed, even if it can't be s
   tab.click(css(".losses button"))
   go_the_short_way(tab)
   expect status_line(tab) == "You are home." and losses(tab) == []
+}
+
+test "an earlier version's sentences don't open" {
+  tab = open_tab_on(earlier_save())
+  start_over(tab)
+  expect listed(tab) == [long_way, short_way]
+  tab.click("Evenings")
+  expect tab.texts(css("dialog button")) == ["Close"]
+}
+
+test "evenings still unfold after the saved walk is spoiled" {
+  tab = open_tab("/")
+  keep_both_ways(tab)
+  tab.store(:local, "the-long-way-home", "nonsense", is_heard: false)
+  tab.reload()
+  for (sentence, passages) in [(short_way, 3), (long_way, 8)] {
+    open_evening(tab, sentence)
+    tab.click("Unfold it all")
+    expect tab.count(css(".fold")) == passages
+  }
 }

@@ -3,31 +3,49 @@ import ./matters { Choice, Matter }
 import ./outline { Passage, crossroads, passage_at }
 import ./reading { Reading }
 import ./saving
+import ./visit
 import ./walk { Walk }
 
 // What the reader's last step did to the story.
 pub type News = nothing | hurried_past(List<Matter>) | decided
 
-pub live reading = saving.in_progress
+// What the page shows: an evening while one is being read, and otherwise the walk in progress.
+pub live reading = if visit.is_on { visit.reading } else { saving.in_progress }
 pub live walk = @reading.walk
-pub live is_ended = @walk.is_home() and @reading.is_folded()
+pub live is_ended = not visit.is_on and @walk.is_home() and @reading.is_folded()
 pub var news = News.nothing
 
 // The walk as it was before the story was last rewritten, by which the page marks what changed.
 pub var earlier: Walk? = none
 
+task set_the_walk_aside {
+  run while visit.is_on
+  restart on visit.evening
+
+  interrupt()
+  Window.focus("sheet")
+  Window.scroll("html", 0, 0)
+}
+
 pub fn toggle(passage: Passage) {
-  if @reading.opened.has(passage) { return take_step(reading => reading.close(passage)) }
-  take_step(reading => reading.open(passage))
-  Window.scroll_into_view(fold_id(passage))
+  was_open = @reading.opened.has(passage)
+  if visit.is_on {
+    visit.toggle(passage)
+  } else {
+    take_step(reading => if was_open { reading.close(passage) } else { reading.open(passage) })
+  }
+
+  if not was_open { Window.scroll_into_view(fold_id(passage)) }
 }
 
 pub fn choose(choice: Choice) {
+  if visit.is_on { return }
   take_step(reading => reading.choose(choice))
   Window.scroll_into_view(fold_id(crossroads(choice.matter, @walk)))
 }
 
 pub fn walk_to(stop: Int) {
+  if visit.is_on { return }
   take_step(reading => reading.walk_to(stop))
   Window.scroll_into_view(fold_id(passage_at(@walk.position, @walk)))
 }
@@ -54,7 +72,8 @@ pub fn start_over() {
   Window.focus("sheet")
 }
 
-pub fn follow_other_tab() {
+// Another tab's step, or an evening, has taken the place of what was shown.
+pub fn interrupt() {
   fold.stop()
   forget_changes()
 }

@@ -2,6 +2,7 @@
 import ../controls { whereabouts }
 import ../session
 import ../story/hill { count_bends }
+import ../visit
 import ./buildings { House }
 import ./figures { Dog, Walker }
 import ./land { Fields, Hills, Road, Sky, Woods }
@@ -33,6 +34,14 @@ task catch_up {
     @shown_position = approach(@shown_position, @position, seconds)
     @shown_bends = approach(@shown_bends, @bends, seconds * 0.7)
   }
+}
+
+// An evening has a lane of its own, so nobody walks from one to the other.
+task change_lanes {
+  restart on visit.is_on, visit.evening
+
+  @shown_position = @position
+  @shown_bends = @bends
 }
 
 // Moves faster the further there is to go, and never overshoots.

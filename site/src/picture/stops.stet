@@ -1,6 +1,7 @@
 // What stands at each stop on the hill, and the stops as things to click.
 import ../matters { Matter, village_stops }
 import ../session
+import ../visit
 import ./figures { Dog }
 import ./lane { Lane, Point }
 import ./props { Arch, BeanPoles, Gate, PearTree, Signal, Stile }
@@ -15,9 +16,10 @@ pub view Stop(stop: Int, name: Str, at: Point, children: view(), size: F64 = 1.0
     class="stop"
     class.waiting={@is_waiting}
     role="button"
-    tabindex="0"
+    tabindex={if not visit.is_on { 0 }}
+    aria-disabled={visit.is_on}
     aria-label="Go to {name}"
-    data-tip="Go to {name}"
+    data-tip={if not visit.is_on { "Go to {name}" }}
     on.click={session.walk_to(stop)}
     on.keydown.enter={session.walk_to(stop)}
     on.keydown.space.prevent={session.walk_to(stop)}

@@ -1,0 +1,50 @@
+// The evening that's being read, which the page's address holds. Nothing here saves anything.
+import router
+import ./evening { Evening }
+import ./link
+import ./outline { Passage }
+import ./reading { Reading }
+import ./saving
+
+live address = link.parse(router.fragment())
+
+// This is true even if the link holds no evening.
+pub live is_on = @address is not none
+
+pub live is_kept =
+  @address?.evening is some(evening) and saving.kept.any(entry => entry.holds(evening))
+
+// An evening that's opened from the list isn't sent anywhere, so it can be of any length.
+pub live is_from_list = @is_kept and @address?.source == :kept
+
+pub live evening: Evening? = match @address?.evening {
+  some(evening) if @is_from_list or link.can_send(evening) => evening
+  else => none
+}
+
+var unfolded = Set<Passage>()
+
+pub live reading = @evening?.reading.with_open(@unfolded) else Reading()
+
+task begin_folded {
+  restart on @evening
+
+  fold()
+}
+
+// One evening takes another's place in the history, so that Back always leads to the walk.
+pub fn open(evening: Evening) {
+  fold()
+  to: Href = "#kept={link.encode(evening)}"
+  if @is_on { router.replace(to) } else { router.push(to) }
+}
+
+pub fn leave() { router.return_to("/") }
+
+pub fn toggle(passage: Passage) {
+  if not @unfolded.swap_remove(passage) { @unfolded.add(passage) }
+}
+
+pub fn unfold_all() { @unfolded = @reading.seen }
+
+pub fn fold() { @unfolded = Set() }

@@ -1,0 +1,129 @@
+import test_tabs { BrowserTab, css, open_tab, wait }
+import ./helpers {
+  click_all, fold_up, go_the_long_way, go_the_short_way, listed, long_tally, long_way, open_evening,
+  short_tally, short_way, start_over, status_line, story,
+}
+
+with test_tabs
+
+fn lane(tab: BrowserTab) -> Text? { tab.attribute(css(".scene"), "aria-label") }
+
+fn open_phrases(tab: BrowserTab) -> List<Text> { tab.texts(css(".phrase[aria-expanded=true]")) }
+
+fn all_saved(tab: BrowserTab) -> (Text?, Text?) {
+  (tab.stored(:local, "the-long-way-home"), tab.stored(:unsent, "the-long-way-home-evenings"))
+}
+
+// `at_home` is what the walk itself showed, with its eight passages open.
+fn expect_to_read_the_long_way(tab: BrowserTab, at_home: Str) {
+  saved = all_saved(tab)
+  expect story(tab) == long_way and tab.texts(css(".tally")) == [long_tally]
+  expect lane(tab) == "The lane, with two bends on the hill. You are home."
+  expect tab.count(css(".echo")) == 2 and tab.count(css(".walking")) == 0
+  expect tab.texts(css(".phrase")).map(words => words.first_bytes(14))
+    == ["hurried up the", "went two bends", "came home humm"]
+
+  tab.click("Unfold it all")
+  expect tab.count(css(".fold")) == 8 and tab.count(css(".phrase")) == 8
+  expect story(tab) == at_home and at_home.contains("I walked on the verge.")
+  for label in ["Ask about that morning", "Go to the mill bridge", "Go to bend 1"] {
+    expect tab.is_disabled(label)
+    tab.fire_event(label, "click")
+  }
+
+  expect tab.texts(css("[aria-pressed=true]")) == ["Hold the ladder for her", "Just listen"]
+  expect story(tab) == at_home and tab.count(css(".walking, .rewritten, .changed")) == 0
+  tab.click("Fold the story")
+  expect story(tab) == long_way
+  tab.click("hurried up the lane")
+  expect open_phrases(tab) == ["hurried up the lane"] and all_saved(tab) == saved
+}
+
+test "a kept evening unfolds to the words that it had at home, and can't be changed" {
+  tab = open_tab("/")
+  go_the_long_way(tab)
+  at_home = story(tab)
+  fold_up(tab)
+  expect not tab.is_visible("Evenings")
+  tab.click("Walk it again")
+  if each(false, true) { tab.click("Hurry home") }  // This leaves the walk marked in gold.
+  open_evening(tab, long_way)
+  expect tab.is_visible("An evening you kept") and not tab.is_visible("Start over")
+  expect_to_read_the_long_way(tab, at_home)
+}
+
+test "a reload stays on an evening, and either way back finds the walk as it was" {
+  tab = open_tab("/")
+  go_the_short_way(tab)
+  start_over(tab)
+  phrases: List<Str> = ["took the lane", "came to a green gate", "a neighbor"]
+  click_all(tab, phrases)
+  open_evening(tab, short_way)
+  tab.click("Unfold it all")
+  tab.reload()
+  expect story(tab) == short_way
+  if each(true, false) { tab.click("Back to my walk") } else { tab.back() }
+  expect open_phrases(tab) == phrases.map(words => copy words) and tab.address() == "/"
+  expect tab.texts(css(".avoided button")) == ["Mrs. Okoro", "Nell’s message"]
+  expect lane(tab) == "The lane, with no bends on the hill. You are at the green gate."
+}
+
+test "evenings with one sentence are both kept, and a repeat moves to the top" {
+  tab = open_tab("/")
+  go_the_short_way(tab)
+  start_over(tab)
+  tab.click("got off the bus")
+  go_the_short_way(tab)
+  start_over(tab)
+  expect listed(tab) == [short_way, "1 of 4 decisions, 4 passages", short_way, short_tally]
+  go_the_short_way(tab)
+  tab.click("got off the bus")
+  start_over(tab)
+  expect listed(tab) == [short_way, short_tally, short_way, "1 of 4 decisions, 4 passages"]
+}
+
+test "evenings open from the ending, each folded, and Back leads from the last to the walk" {
+  tab = open_tab("/")
+  go_the_short_way(tab)
+  start_over(tab)
+  go_the_long_way(tab)
+  start_over(tab)
+  click_all(tab, ["Hurry home", "Just listen", "Go home"])
+  fold_up(tab)
+  click_all(tab, [short_way, "Unfold it all"])
+  open_evening(tab, long_way)
+  expect story(tab) == long_way
+  tab.click("Unfold it all")
+  tab.back()
+  expect tab.is_visible("Walk it again")
+  tab.forward()
+  expect story(tab) == long_way
+}
+
+test "opening an evening while the story is folding calls the folding off" {
+  tab = open_tab("/")
+  go_the_short_way(tab)
+  start_over(tab)
+  go_the_long_way(tab)
+  before = story(tab)
+  tab.click("Fold the story")
+  open_evening(tab, short_way)
+  wait(2s)
+  tab.click("Back to my walk")
+  expect story(tab) == before and status_line(tab) == "You are home."
+}
+
+test "an evening stays as it's being read while another tab walks on" {
+  (reader, walker) = (open_tab("/"), open_tab("/"))
+  go_the_short_way(walker)
+  at_home = story(walker)
+  start_over(walker)
+  open_evening(reader, short_way)
+  reader.click("Unfold it all")
+  go_the_long_way(walker)
+  start_over(walker)
+  walker.click("Hurry home")
+  expect story(reader) == at_home
+  reader.click("Back to my walk")
+  expect story(reader) == story(walker)
+}
