@@ -9,8 +9,12 @@ import ./picture/scene { Scene }
 import ./prose { Story, Synopsis }
 import ./saving
 import ./session
+import ./shelf { Shelf }
 import ./visit
 import ./visit_views { Visit }
+
+// Nothing on the page forgets an evening without asking, including a button that's added later.
+claim before Shelf.forget { dialog.confirm returned true }
 
 view Page() {
   <div class="page" class.visiting={visit.is_on}>
@@ -49,7 +53,7 @@ action confirm_start_over() {
 
   if await dialog.confirm(
     "Go back to the bus stop?",
-    detail: "What you have opened and decided on this walk will be forgotten.",
+    detail: "If this walk got home, it is kept as it last stood there. The rest is forgotten.",
     accept: "Go back",
     decline: "Keep walking",
   ) {

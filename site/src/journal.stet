@@ -90,3 +90,14 @@ pub fn Journal.start_over(edit self) {
   @last_at_home = none
   @left_home_with = none
 }
+
+// The copy is folded as a finished walk is, so what's inside each phrase is ready to be read.
+pub fn Journal.walk_on_from(edit self, evening: Evening) {
+  claim if (old self).homecoming() is some(latest) { @unshelved().last() == latest }
+  claim identical(@reading.walk, evening.reading.walk) and @reading.is_folded()
+  claim identical(@reading.seen, evening.reading.seen)
+
+  @start_over()
+  @reading = evening.reading.with_open(evening.reading.seen)
+  @reading.fold()
+}

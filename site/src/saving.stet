@@ -1,6 +1,7 @@
 // What the browser keeps between visits: the walk in progress, and the shelf of evenings.
 import json { Json }
 import storage
+import ./evening { Evening }
 import ./journal { Journal, Loss, rescue }
 import ./session
 import ./shelf { Shelf, read_shelf, write_shelf }
@@ -84,4 +85,12 @@ fn shelve() {
   })
 
   if not @saved_shelf.has_failed { @saved_walk.change(journal => journal.hand_over(waiting)) }
+}
+
+// If storage is full, it may be waiting in the journal too, and would come back from there.
+pub fn forget(evening: Evening) {
+  catch_up()
+  @saved_walk.change(journal => journal.hand_over([:evening(copy evening)]))
+  @saved_shelf.change(shelf => shelf.forget(evening))
+  shelve()
 }

@@ -180,3 +180,17 @@ test "evenings still unfold after the saved walk is spoiled" {
     expect tab.count(css(".fold")) == passages
   }
 }
+
+test "an evening that's forgotten while it waits for room doesn't come back" {
+  tab = open_tab("/")
+  go_the_short_way(tab)
+  tab.set_storage_full(true)
+  start_over(tab)
+  open_evening(tab, short_way)
+  click_all(tab, ["Forget this evening", "Forget it"])
+  tab.set_storage_full(false)
+  go_the_long_way(tab)
+  start_over(tab)
+  tab.reload()
+  expect listed(tab) == [long_way, long_tally]
+}

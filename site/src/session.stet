@@ -1,4 +1,5 @@
 // The page's state, and all that the reader can do to it.
+import ./evening { Evening }
 import ./matters { Choice, Matter }
 import ./outline { Passage, crossroads, passage_at }
 import ./reading { Reading }
@@ -70,6 +71,10 @@ pub fn start_over() {
   _ = saving.change_walk(journal => journal.start_over())
   forget_changes()
   Window.focus("sheet")
+}
+
+pub fn walk_on_from(evening: Evening) {
+  if saving.change_walk(journal => journal.walk_on_from(evening)) { visit.leave() }
 }
 
 // Another tab's step, or an evening, has taken the place of what was shown.

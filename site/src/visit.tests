@@ -127,3 +127,62 @@ test "an evening stays as it's being read while another tab walks on" {
   reader.click("Back to my walk")
   expect story(reader) == story(walker)
 }
+
+test "walking on from an evening changes only a copy, and forgetting removes only one" {
+  tab = open_tab("/")
+  go_the_long_way(tab)
+  at_home = story(tab)
+  start_over(tab)
+  open_evening(tab, long_way)
+  tab.click("Walk on from here")
+  expect story(tab) == long_way and tab.is_visible("Walk it again")
+  tab.click(
+    "went two bends out of my way, picked pears with Mrs. Okoro, finally listened to my sister twice"
+  )
+  tab.click("Call her, without listening")
+  start_over(tab)
+  changed = "One October evening I got off the bus, hurried up the lane, put off my sister’s "
+    + "message, went two bends out of my way, picked pears with Mrs. Okoro, finally called my "
+    + "sister, and came home to make up the spare bed."
+  expect listed(tab) == [changed, long_tally, long_way, long_tally]
+
+  open_evening(tab, long_way)
+  expect_to_read_the_long_way(tab, at_home)
+  click_all(tab, ["Forget this evening", "Keep it"])
+  expect listed(tab).size == 4
+  click_all(tab, ["Forget this evening", "Forget it"])
+  expect listed(tab) == [changed, long_tally] and tab.is_visible("walked home")
+  tab.reload()
+  expect listed(tab) == [changed, long_tally]
+  open_evening(tab, changed)
+  click_all(tab, ["Forget this evening", "Forget it"])
+  tab.reload()
+  expect not tab.is_visible("Evenings") and tab.count(css(".losses")) == 0
+}
+
+test "walking on asks before it ends a walk that's begun, and keeps that if it got home" {
+  tab = open_tab("/")
+  go_the_long_way(tab)
+  start_over(tab)
+  go_the_short_way(tab)
+  tab.click("got off the bus")
+  open_evening(tab, long_way)
+  saved = all_saved(tab)
+  click_all(tab, ["Walk on from here", "Keep my walk"])
+  expect all_saved(tab) == saved
+  click_all(tab, ["Unfold it all", "Walk on from here", "Replace my walk"])
+  expect story(tab) == long_way and listed(tab) == [short_way, short_tally, long_way, long_tally]
+  tab.click("got off the bus")
+  expect status_line(tab) == "You are at the bus stop."
+}
+
+test "walking on, in a tab that's out of date, doesn't erase a newer walk unasked" {
+  (stale, newer) = (open_tab("/"), open_tab("/", browser: "elsewhere"))
+  go_the_short_way(stale)
+  start_over(stale)
+  open_evening(stale, short_way)
+  newer.click("Hurry home")
+  stale.store(:local, "the-long-way-home", all_saved(newer).0, is_heard: false)
+  click_all(stale, ["Walk on from here", "Walk on from here", "Keep my walk", "Back to my walk"])
+  expect story(stale) == story(newer)
+}

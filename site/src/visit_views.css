@@ -19,6 +19,10 @@ h2 {
   font-style: italic;
 }
 
+.actions {
+  padding: 0 var(--gutter) 2rem;
+}
+
 .no-evening {
   padding: 1rem var(--gutter);
   font-size: clamp(1.3rem, 2.25vw, 2rem);

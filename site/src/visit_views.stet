@@ -1,5 +1,10 @@
 // What's shown around an evening that's being read.
+import icons { Icon }
+import widgets/dialog
+import ./evening { Evening }
 import ./prose { Story }
+import ./saving
+import ./session
 import ./visit
 
 pub view Visit() {
@@ -11,7 +16,46 @@ pub view Visit() {
       <p class="tally">{evening.tally()}</p>
     </hgroup>
     <Story/>
+    <div class="row actions">
+      <button on.click={confirm_walk_on(evening)}>
+        <Icon name={icons.signpost}/>"Walk on from here"
+      </button>
+      if visit.is_kept {
+        <button on.click={confirm_forget(evening)}>
+          <Icon name={icons.eraser}/>"Forget this evening"
+        </button>
+      }
+    </div>
   } else {
     <p class="no-evening" role="alert">"This link doesn’t hold an evening."</p>
+  }
+}
+
+action confirm_walk_on(evening: Evening) {
+  skip if running
+
+  if saving.in_progress.seen.is_empty()
+      or await dialog.confirm(
+        "Walk on from this evening?",
+        detail: "It will take the place of your walk in progress, which is only kept if it got home.",
+        accept: "Replace my walk",
+        decline: "Keep my walk",
+      ) {
+    session.walk_on_from(evening)
+  }
+}
+
+action confirm_forget(evening: Evening) {
+  skip if running
+
+  if await dialog.confirm(
+    "Forget this evening?",
+    detail: "It will be gone from your list. A link to it will still open.",
+    accept: "Forget it",
+    decline: "Keep it",
+    is_destructive: true,
+  ) {
+    saving.forget(evening)
+    visit.leave()
   }
 }
