@@ -46,7 +46,10 @@ pub view Controls() {
 
 pub view VisitControls() {
   <footer class="controls">
-    <p role="status">"Your own walk is just as you left it."</p>
+    <p role="status">
+      if visit.is_from_list { "This one is kept. " }
+      "Your walk is as you left it."
+    </p>
     <div class="moves">
       if visit.evening is not none {
         <button on.click={visit.unfold_all()}>

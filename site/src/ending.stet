@@ -4,6 +4,7 @@ import widgets/toasts
 import ./evening { Evening }
 import ./evening_list { EveningList }
 import ./saving
+import ./sending { CopyLink }
 import ./session
 import ./telling { sentence }
 import ./visit
@@ -25,6 +26,7 @@ pub view Ending() {
     <p class="tally">{tonight.tally()}</p>
     <div class="row actions">
       <button on.click={copy_sentence()}><Icon name={icons.clipboard}/>"Copy the sentence"</button>
+      <CopyLink evening={tonight}/>
       <button on.click={session.start_over()}>
         <Icon name={icons.rotate_ccw}/>
         "Walk it again"

@@ -78,3 +78,36 @@ pub fn open_evening(tab: BrowserTab, sentence: Str) {
   tab.click("Evenings")
   tab.click(css("dialog button", text: sentence))
 }
+
+pub fn lane(tab: BrowserTab) -> Text? { tab.attribute(css(".scene"), "aria-label") }
+
+pub fn open_phrases(tab: BrowserTab) -> List<Text> { tab.texts(css(".phrase[aria-expanded=true]")) }
+
+pub fn all_saved(tab: BrowserTab) -> (Text?, Text?) {
+  (tab.stored(:local, "the-long-way-home"), tab.stored(:unsent, "the-long-way-home-evenings"))
+}
+
+// `at_home` is what the walk itself showed, with its eight passages open.
+pub fn expect_to_read_the_long_way(tab: BrowserTab, at_home: Str) {
+  saved = all_saved(tab)
+  expect story(tab) == long_way and tab.texts(css(".tally")) == [long_tally]
+  expect lane(tab) == "The lane, with two bends on the hill. You are home."
+  expect tab.count(css(".echo")) == 2 and tab.count(css(".walking")) == 0
+  expect tab.texts(css(".phrase")).map(words => words.first_bytes(14))
+    == ["hurried up the", "went two bends", "came home humm"]
+
+  tab.click("Unfold it all")
+  expect tab.count(css(".fold")) == 8 and tab.count(css(".phrase")) == 8
+  expect story(tab) == at_home and at_home.contains("I walked on the verge.")
+  for label in ["Ask about that morning", "Go to the mill bridge", "Go to bend 1"] {
+    expect tab.is_disabled(label)
+    tab.fire_event(label, "click")
+  }
+
+  expect tab.texts(css("[aria-pressed=true]")) == ["Hold the ladder for her", "Just listen"]
+  expect story(tab) == at_home and tab.count(css(".walking, .rewritten, .changed")) == 0
+  tab.click("Fold the story")
+  expect story(tab) == long_way
+  tab.click("hurried up the lane")
+  expect open_phrases(tab) == ["hurried up the lane"] and all_saved(tab) == saved
+}

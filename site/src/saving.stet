@@ -87,6 +87,10 @@ fn shelve() {
   if not @saved_shelf.has_failed { @saved_walk.change(journal => journal.hand_over(waiting)) }
 }
 
+pub fn keep(evening: Evening) {
+  @saved_shelf.change(shelf => shelf.keep(:evening(copy evening)))
+}
+
 // If storage is full, it may be waiting in the journal too, and would come back from there.
 pub fn forget(evening: Evening) {
   catch_up()

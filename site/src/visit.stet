@@ -35,11 +35,17 @@ task begin_folded {
 // One evening takes another's place in the history, so that Back always leads to the walk.
 pub fn open(evening: Evening) {
   fold()
-  to: Href = "#kept={link.encode(evening)}"
-  if @is_on { router.replace(to) } else { router.push(to) }
+  if @is_on { router.replace(address_of(evening)) } else { router.push(address_of(evening)) }
 }
 
-pub fn leave() { router.return_to("/") }
+pub fn mark_as_kept(evening: Evening) { router.replace(address_of(evening)) }
+
+fn address_of(evening: Evening) -> Href { "#kept={link.encode(evening)}" }
+
+// Going back restores the reader's place, but after a link it could lead to another link.
+pub fn leave() {
+  if router.arrival == :pushed { router.return_to("/") } else { router.replace("/") }
+}
 
 pub fn toggle(passage: Passage) {
   if not @unfolded.swap_remove(passage) { @unfolded.add(passage) }

@@ -1,43 +1,11 @@
 import test_tabs { BrowserTab, css, open_tab, wait }
 import ./helpers {
-  click_all, fold_up, go_the_long_way, go_the_short_way, listed, long_tally, long_way, open_evening,
-  short_tally, short_way, start_over, status_line, story,
+  all_saved, click_all, expect_to_read_the_long_way, fold_up, go_the_long_way, go_the_short_way,
+  lane, listed, long_tally, long_way, open_evening, open_phrases, short_tally, short_way,
+  start_over, status_line, story,
 }
 
 with test_tabs
-
-fn lane(tab: BrowserTab) -> Text? { tab.attribute(css(".scene"), "aria-label") }
-
-fn open_phrases(tab: BrowserTab) -> List<Text> { tab.texts(css(".phrase[aria-expanded=true]")) }
-
-fn all_saved(tab: BrowserTab) -> (Text?, Text?) {
-  (tab.stored(:local, "the-long-way-home"), tab.stored(:unsent, "the-long-way-home-evenings"))
-}
-
-// `at_home` is what the walk itself showed, with its eight passages open.
-fn expect_to_read_the_long_way(tab: BrowserTab, at_home: Str) {
-  saved = all_saved(tab)
-  expect story(tab) == long_way and tab.texts(css(".tally")) == [long_tally]
-  expect lane(tab) == "The lane, with two bends on the hill. You are home."
-  expect tab.count(css(".echo")) == 2 and tab.count(css(".walking")) == 0
-  expect tab.texts(css(".phrase")).map(words => words.first_bytes(14))
-    == ["hurried up the", "went two bends", "came home humm"]
-
-  tab.click("Unfold it all")
-  expect tab.count(css(".fold")) == 8 and tab.count(css(".phrase")) == 8
-  expect story(tab) == at_home and at_home.contains("I walked on the verge.")
-  for label in ["Ask about that morning", "Go to the mill bridge", "Go to bend 1"] {
-    expect tab.is_disabled(label)
-    tab.fire_event(label, "click")
-  }
-
-  expect tab.texts(css("[aria-pressed=true]")) == ["Hold the ladder for her", "Just listen"]
-  expect story(tab) == at_home and tab.count(css(".walking, .rewritten, .changed")) == 0
-  tab.click("Fold the story")
-  expect story(tab) == long_way
-  tab.click("hurried up the lane")
-  expect open_phrases(tab) == ["hurried up the lane"] and all_saved(tab) == saved
-}
 
 test "a kept evening unfolds to the words that it had at home, and can't be changed" {
   tab = open_tab("/")

@@ -4,6 +4,7 @@ import widgets/dialog
 import ./evening { Evening }
 import ./prose { Story }
 import ./saving
+import ./sending { CopyLink }
 import ./session
 import ./visit
 
@@ -17,6 +18,10 @@ pub view Visit() {
     </hgroup>
     <Story/>
     <div class="row actions">
+      if not visit.is_from_list {
+        <button on.click={keep(evening)}><Icon name={icons.bookmark}/>"Keep this evening"</button>
+      }
+      <CopyLink evening={evening}/>
       <button on.click={confirm_walk_on(evening)}>
         <Icon name={icons.signpost}/>"Walk on from here"
       </button>
@@ -29,6 +34,11 @@ pub view Visit() {
   } else {
     <p class="no-evening" role="alert">"This link doesn’t hold an evening."</p>
   }
+}
+
+fn keep(evening: Evening) {
+  saving.keep(evening)
+  visit.mark_as_kept(evening)
 }
 
 action confirm_walk_on(evening: Evening) {

@@ -1,0 +1,97 @@
+import test_tabs { BrowserTab, css, open_tab }
+import ./helpers {
+  all_saved, click_all, expect_to_read_the_long_way, fold_up, go_the_long_way, go_the_short_way,
+  listed, long_tally, long_way, open_phrases, open_tab_after, short_tally, short_way, start_over,
+  story,
+}
+import ./samples { evening_with_bends }
+
+with test_tabs
+
+// What the copied link adds to the site's own address.
+fn copy_a_link(tab: BrowserTab) -> Text {
+  tab.click("Copy a link")
+  copied = tab.copied() else panic("nothing was copied")
+  (site, some(fragment)) = copied.cut('#') else panic("the link has no fragment")
+  expect site.starts_with("http") and site.ends_with("/")
+  "/#{fragment}"
+}
+
+// Someone in another browser, who has kept the short way and begun another walk.
+fn open_visitor() -> BrowserTab {
+  visitor = open_tab("/", browser: "visitor")
+  go_the_short_way(visitor)
+  start_over(visitor)
+  visitor.click("got off the bus")
+  visitor
+}
+
+const long_way_link = "/#sent=v1002000000110110000000000000110000NMh"
+const refusal = "This link doesn’t hold an evening."
+
+test "a link opens its evening in another browser, whose list it only joins by being kept" {
+  (sender, visitor) = (open_tab("/"), open_visitor())
+  go_the_long_way(sender)
+  at_home = story(sender)
+  fold_up(sender)
+  expect copy_a_link(sender) == long_way_link
+
+  visitor.visit(long_way_link)
+  expect visitor.is_visible("An evening sent to you")
+  expect not visitor.is_visible("Forget this evening")
+  expect_to_read_the_long_way(visitor, at_home)
+  visitor.click("Back to my walk")
+  expect open_phrases(visitor) == ["got off the bus"]
+    and listed(visitor) == [short_way, short_tally]
+
+  for _ in 0..2 {
+    visitor.visit(long_way_link)
+    visitor.click("Keep this evening")
+    expect visitor.is_visible("An evening you kept") and visitor.is_visible("Forget this evening")
+  }
+
+  expect listed(visitor) == [long_way, long_tally, short_way, short_tally]
+  expect copy_a_link(visitor) == long_way_link
+}
+
+test "a link that's cut short, or has a bend for a dog who was never noticed, changes nothing" {
+  set_time_limit(2m)
+  visitor = open_visitor()
+  saved = all_saved(visitor)
+  var broken: List<Text> = [long_way_link.replace("NM", "NdM")]
+  for size in 3..long_way_link.size { broken.push(long_way_link[..size]) }
+  for address in broken {
+    visitor.visit(address)
+    expect visitor.texts(css(".sheet, .controls button")) == [refusal, "Back to my walk"]
+  }
+
+  visitor.click("Back to my walk")
+  expect all_saved(visitor) == saved and open_phrases(visitor) == ["got off the bus"]
+}
+
+test "with everything opened, a link adds under 300 characters at 50 bends, and even at 200" {
+  set_time_limit(2m)
+  bends = each(50, 200)
+  sender = open_tab_after(reading => reading = evening_with_bends(bends).reading)
+  address = copy_a_link(sender)
+  visitor = open_tab(address, browser: "visitor")
+  expect address.size < 300 and story(visitor) == story(sender)
+  expect visitor.texts(css(".tally")) == ["4 of 4 decisions, {29 + bends} passages"]
+  visitor.click("Unfold it all")
+  expect visitor.count(css(".fold")) == 29 + bends
+}
+
+test "an evening of 201 bends can be kept and read, but not sent" {
+  set_time_limit(2m)
+  tab = open_tab_after(reading => reading = evening_with_bends(201).reading)
+  sentence = story(tab)
+  click_all(tab, ["Walk it again", "Evenings", sentence])
+  tab.reload()
+  expect story(tab) == sentence
+  tab.click("Copy a link")
+  expect tab.copied() is none and tab.has_text(css(".toast"), "This evening is too long to send.")
+
+  expect open_tab(tab.address(), browser: "visitor").is_visible(refusal)
+  tab.visit(tab.address().replace("kept", "sent"))
+  expect tab.is_visible(refusal)
+}
