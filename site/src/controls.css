@@ -63,15 +63,17 @@
   margin-left: 0;
 }
 
-.moves:has(.way-back) {
-  flex-wrap: wrap;
+.way-back [role="status"] {
+  flex: 1;
+  margin: 0;
 }
 
-.way-back {
-  margin-left: auto;
+.way-back + .moves {
+  margin-top: 0.25rem;
 }
 
-.moves :is(.fold-up, .way-back) {
+.moves .fold-up,
+.moves.way-back button {
   border-color: var(--rust);
   background: var(--rust);
   color: var(--paper);
@@ -118,11 +120,6 @@
   .controls .moves button {
     padding-inline: 0.55rem;
     font-size: 0.9rem;
-  }
-
-  .controls .moves:has(.way-back) button {
-    padding-inline: 0.4rem;
-    font-size: clamp(0.75rem, 3.9vw, 0.9rem);
   }
 
   .moves :global(svg) {

@@ -44,23 +44,24 @@ pub view Controls() {
   </footer>
 }
 
+// The way back is kept clear of where "Hurry home" will be, or a double click would bend the lane.
 pub view VisitControls() {
   <footer class="controls">
-    <p role="status">
-      if visit.is_from_list { "This one is kept. " }
-      "Your walk is as you left it."
-    </p>
-    <div class="moves">
-      if visit.evening is not none {
+    <div class="moves way-back">
+      <p role="status">
+        if visit.is_from_list { "This one is kept. " }
+        "Your walk is as you left it."
+      </p>
+      <button on.click={visit.leave()}><Icon name={icons.footprints}/>"Back to my walk"</button>
+    </div>
+    if visit.evening is not none {
+      <div class="moves">
         <button on.click={visit.unfold_all()}>
           <Icon name={icons.unfold_vertical}/>"Unfold it all"
         </button>
         <button on.click={visit.fold()}><Icon name={icons.fold_vertical}/>"Fold the story"</button>
-      }
-      <button class="way-back" on.click={visit.leave()}>
-        <Icon name={icons.footprints}/>"Back to my walk"
-      </button>
-    </div>
+      </div>
+    }
   </footer>
 }
 

@@ -154,3 +154,13 @@ test "walking on, in a tab that's out of date, doesn't erase a newer walk unaske
   click_all(stale, ["Walk on from here", "Walk on from here", "Keep my walk", "Back to my walk"])
   expect story(stale) == story(newer)
 }
+
+test "a second click where the way back was doesn't hurry the walker" {
+  set_time_limit(2m)
+  tab = open_tab("/")
+  go_the_short_way(tab)
+  start_over(tab)
+  hurry = tab.bounding_box("Hurry home")
+  open_evening(tab, short_way)
+  expect not tab.bounding_box("Back to my walk").overlaps(hurry)
+}
