@@ -110,7 +110,7 @@ h1 {
 
   /* While the story is one short sentence, there's room to see all the way home. */
   :root:not(:has(.fold, .ending, .visiting, .losses)) {
-    --strip: min(52dvh, 120vw);
+    --strip: min(clamp(27dvh, 100dvh - 21.5rem, 52dvh), 120vw);
   }
 
   .page {
@@ -134,6 +134,11 @@ h1 {
     min-height: 3rem;
   }
 }
+
+/* On a phone, this is enough room for the bar, which grows with what's being avoided. */
+:root { --bar: 7rem }
+:root:has(.avoided) { --bar: 9rem }
+:root:has(.avoided button:nth-of-type(3)) { --bar: 11.5rem }
 
 @media (prefers-reduced-motion: reduce) {
   *, ::before, ::after {

@@ -79,7 +79,7 @@
   color: var(--paper);
 }
 
-/* On a phone the bar keeps to one row, and what's avoided scrolls sideways. */
+/* On a phone, what's avoided and the moves wrap together, to take as few rows as they can. */
 @media (max-width: 560px), (max-height: 560px) {
   .controls {
     padding-block: 0.45rem 0.6rem;
@@ -92,28 +92,17 @@
   }
 
   .bar,
-  .avoided,
   .moves {
-    flex-wrap: nowrap;
     gap: 0.3rem;
   }
 
   .avoided {
-    min-width: 0;
-    overflow-x: auto;
-    padding-right: 1.2rem;
-    scrollbar-width: none;
-    mask: linear-gradient(to left, transparent, #000 1.2rem);
+    display: contents;
   }
 
   .avoided span {
     font-size: 0.62rem;
     letter-spacing: 0.06em;
-  }
-
-  .moves,
-  .avoided > * {
-    flex: none;
   }
 
   .avoided button,
@@ -124,5 +113,12 @@
 
   .moves :global(svg) {
     display: none;
+  }
+}
+
+/* In a window this small, as at 400% zoom, a bar that stayed in sight would hide the whole story. */
+@media (max-width: 479px) and (max-height: 400px) {
+  .controls {
+    position: static;
   }
 }

@@ -74,3 +74,26 @@ test "the decision at a new bend is brought into view, clear of the bar" {
   choices = tab.bounding_box(css(".choices"))
   expect 0.0 < choices.y and choices.y + choices.height < tab.bounding_box(css(".controls")).y
 }
+
+test "on a phone, all four avoided matters can be read and pressed, and so can the story" {
+  set_time_limit(2m)
+  (width, height) = each((390, 800), (320, 568))
+  tab = open_tab("/")
+  tab.resize(width, height)
+  click_all(tab, ["took the lane", "went along by the allotments", "Plot Nine"])
+  click_all(tab, ["crossed the mill bridge", "a black and white dog"])
+  click_all(tab, ["came to a green gate", "a neighbor"])
+  buttons = tab.bounding_boxes(css(".controls button"))
+  expect buttons.size == 6 and not tab.overflows_horizontally(css(".bar"))
+  for box in buttons {
+    expect 0.0 <= box.x and box.x + box.width <= F64(width) and box.y + box.height <= F64(height)
+    expect buttons.count(other => other.overlaps(box)) == 1
+  }
+
+  // That leaves ten lines of the story, at 25 pixels each.
+  expect tab.bounding_box(css(".controls")).y - tab.bounding_box(css(".picture")).height > 250.0
+  click_all(tab, ["Face Mrs. Okoro", "Ask about that morning", "Face the dog"])
+  click_all(tab, ["Tell Tom she is his now", "Face Plot Nine", "Sign for another year"])
+  click_all(tab, ["Face Nell’s message", "Just listen"])
+  expect tab.is_visible("Go home")
+}

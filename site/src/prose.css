@@ -172,7 +172,7 @@
   .fold,
   .phrase,
   .choices button {
-    scroll-margin: calc(var(--strip, 0px) + 2rem) 0 7rem;
+    scroll-margin: calc(var(--strip, 0px) + 2rem) 0 var(--bar);
   }
 
   .choices button {
