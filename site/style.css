@@ -106,6 +106,8 @@ h1 {
 @media (max-width: 860px) and (orientation: portrait), (max-width: 479px) {
   :root {
     --strip: 27dvh;
+    /* Whatever is scrolled to, or gets the focus, has to clear the strip. */
+    scroll-padding-top: calc(var(--strip) + 0.5rem);
   }
 
   /* While the story is one short sentence, there's room to see all the way home. */
@@ -124,6 +126,10 @@ h1 {
   .scene {
     height: auto;
     translate: 0 clamp(var(--strip) - 100%, var(--strip) * 0.68 - var(--focus), 0px);
+  }
+
+  .scene:has(.stop:focus-visible) {
+    --focus: var(--landmark) !important;
   }
 
   .page > main {

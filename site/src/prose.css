@@ -40,11 +40,11 @@
   }
 }
 
-/* Whatever is scrolled to has to clear the picture's strip above and the bar below. */
-.fold,
+/* Whatever is scrolled to has some of the story above it, and clears the bar below. */
+.passage,
 .phrase,
 .choices button {
-  scroll-margin: calc(var(--strip, 0px) + 4rem) 0 10.5rem;
+  scroll-margin: 4rem 0 10.5rem;
 }
 
 .phrase {
@@ -95,13 +95,13 @@
   line-height: 1.55;
 }
 
-.folding > .fold {
+.folding > .passage > .fold {
   grid-template-rows: 0fr;
   margin: 0;
   transition: all 0.85s ease-in-out;
 }
 
-.folding > .fold > .details {
+.folding > .passage > .fold > .details {
   overflow: hidden;
   opacity: 0;
   transform: perspective(60rem) rotateX(-80deg);
@@ -169,10 +169,10 @@
     line-height: 1.45;
   }
 
-  .fold,
+  .passage,
   .phrase,
   .choices button {
-    scroll-margin: calc(var(--strip, 0px) + 2rem) 0 var(--bar);
+    scroll-margin: 0 0 var(--bar);
   }
 
   .choices button {

@@ -41,9 +41,12 @@ view Details(passage: Passage) {
         {piece.text()}
       </span>
       :phrase(inner, words, punctuation) => {
-        <Phrase passage={inner} words={words} is_new={is_new}/>
-        {punctuation}
-        if session.reading.opened.has(inner) { <Fold passage={inner}/> }
+        // A phrase is scrolled to along with its details, or they could push it under the picture.
+        <span class="passage" id={session.passage_id(inner)}>
+          <Phrase passage={inner} words={words} is_new={is_new}/>
+          {punctuation}
+          if session.reading.opened.has(inner) { <Fold passage={inner}/> }
+        </span>
       }
     }
   }

@@ -36,24 +36,24 @@ pub fn toggle(passage: Passage) {
     take_step(reading => if was_open { reading.close(passage) } else { reading.open(passage) })
   }
 
-  if not was_open { Window.scroll_into_view(fold_id(passage)) }
+  if not was_open { Window.scroll_into_view(passage_id(passage)) }
 }
 
 pub fn choose(choice: Choice) {
   if visit.is_on { return }
   take_step(reading => reading.choose(choice))
-  Window.scroll_into_view(fold_id(crossroads(choice.matter, @walk)))
+  Window.scroll_into_view(passage_id(crossroads(choice.matter, @walk)))
 }
 
 pub fn walk_to(stop: Int) {
   if visit.is_on { return }
   take_step(reading => reading.walk_to(stop))
-  Window.scroll_into_view(fold_id(passage_at(@walk.position, @walk)))
+  Window.scroll_into_view(passage_id(passage_at(@walk.position, @walk)))
 }
 
 pub fn face(matter: Matter) {
   take_step(reading => reading.face(matter))
-  Window.scroll_into_view(fold_id(crossroads(matter, @walk)))
+  Window.scroll_into_view(passage_id(crossroads(matter, @walk)))
 }
 
 // The passages shut on the page first, and any other step in that time calls the folding off.
@@ -107,3 +107,5 @@ pub fn fold_id(passage: Passage) -> HtmlName {
     :bend(number) => "fold-bend-{number}"
   }
 }
+
+pub fn passage_id(passage: Passage) -> HtmlName { "phrase-and-{fold_id(passage)}" }

@@ -62,6 +62,7 @@ pub view Scene() {
     aria-label={@description}
     style.--dusk={@dusk}
     style.--focus="{(@walker.y / height * 100.0).round()}%"
+    style.--landmark="{(stops.focused_y / height * 100.0).round()}%"
   >
     <Sky/>
     <Hills house={@shown_lane.house()}/>

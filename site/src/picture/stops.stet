@@ -6,6 +6,9 @@ import ./figures { Dog }
 import ./lane { Lane, Point }
 import ./props { Arch, BeanPoles, Gate, PearTree, Signal, Stile }
 
+// How far down the picture the landmark with the focus is, so that a phone can pan to it.
+pub var focused_y = 0.0
+
 // A stop is a shortcut to its passage, and glows while something is waiting there.
 pub view Stop(stop: Int, name: Str, at: Point, children: view(), size: F64 = 1.0) {
   live is_waiting = Matter.all.any(matter => {
@@ -16,10 +19,11 @@ pub view Stop(stop: Int, name: Str, at: Point, children: view(), size: F64 = 1.0
     class="stop"
     class.waiting={@is_waiting}
     role="button"
-    tabindex={if not visit.is_on { 0 }}
+    tabindex={if visit.is_on { -1 } else { 0 }}
     aria-disabled={visit.is_on}
     aria-label="Go to {name}"
     data-tip={if not visit.is_on { "Go to {name}" }}
+    on.focus={@focused_y = at.y}
     on.click={session.walk_to(stop)}
     on.keydown.enter={session.walk_to(stop)}
     on.keydown.space.prevent={session.walk_to(stop)}
