@@ -32,6 +32,10 @@ pub fn Reading.new() -> Reading { Reading { walk: Walk(), opened: Set(), seen: S
 
 // The folded reading that has shown these passages of a walk, unless that breaks its rules.
 pub fn Reading.of(walk: Walk, seen: Set<Passage>) -> Reading? {
+  claim if result is some(reading) {
+    identical(reading.walk, walk) and identical(reading.seen, seen)
+  }
+
   is_possible = seen.all(passage => passage.exists(walk))
     and walk.noticed.has(:neighbor) == seen.has(:topic(:neighbor))
     and walk.noticed.has(:dog) == seen.has(:topic(:dog))
@@ -134,6 +138,7 @@ spec fn opens_the_way_to(passage: Passage, before: Reading, after: Reading) -> B
 }
 
 fn Reading.show(edit self, passage: Passage) {
+  proved require passage.exists(@walk)
   proved require every outer: Passage {
     if passage.is_reached_by(outer) and notices(outer) is some(matter) { @walk.noticed.has(matter) }
   }

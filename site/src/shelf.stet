@@ -36,7 +36,8 @@ pub fn Shelf.forget(edit self, evening: Evening) {
     @entries.has(entry) == ((old @entries).has(entry) and entry != :evening(evening))
   }
 
-  @entries.retain(entry => not entry.holds(evening))
+  forgotten = Entry.evening(evening)
+  @entries.retain(entry => entry != forgotten)
 }
 
 pub fn write_shelf(shelf: Shelf) -> Text {

@@ -81,6 +81,8 @@ pub fn Walk.new() -> Walk {
 
 // The walk that got home with these decisions and bends, unless they break its rules.
 pub fn Walk.at_home(decisions: Map<Matter, Choice>, bends: [Matter]) -> Walk? {
+  claim if result is some(walk) { identical(walk.decisions, decisions) and walk.bends == bends }
+
   is_whole = decisions.has(:message) and bends.all(matter => decisions.has(matter))
   if not is_whole or decisions.any((matter, choice) => choice.matter != matter) { return none }
   Walk { noticed: Set.of(decisions.keys()), decisions, bends, position: village_stops + bends.size }
