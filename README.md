@@ -4,7 +4,7 @@
 
 That's the whole story, until you linger on some of it. Any underlined phrase unfolds into more detail, and four decisions are hidden in the folds. Each one rewrites the summaries around it and the story that follows, and what changed is marked in gold. You can change your mind at any time.
 
-The walker goes to each phrase as you first open it. If that takes them past something that they've noticed and not dealt with, the lane grows a bend, which brings them round to the same thing again. **Walk on**, **Hurry home** and the landmarks in the picture move them too. At home, **Fold the story** closes it all back into one changed sentence. The browser keeps your walk, and the sentences of earlier ones.
+The walker goes to each phrase as you first open it. If that takes them past something that they've noticed and not dealt with, the lane grows a bend, which brings them round to the same thing again. **Walk on**, **Hurry home** and the landmarks in the picture move them too. At home, **Fold the story** closes it all back into one changed sentence. The browser keeps your walk, and each earlier evening, to unfold again or to send.
 
 It's written in Stet, whose pages are experimental, and it has only been tried in Chromium. It needs Node 22.15 or later.
 
@@ -53,21 +53,32 @@ Reopening a later passage, or deciding in one, never bends the lane.
 - **Proved,** by the facts of those phrases: each decision is told by one of them. At home, the last one tells how the message was dealt with, and the opening's "did not listen" and "walked home" are gone.
 - **Tested:** that the phrases make one sentence, which is word for word a plain model's. That's tried on all 2,058 ways home that pass each matter at most once and in the lane's order, no two of which end alike, and on generated readings finished with generated choices.
 
-### The sentences of earlier walks are kept
-- **Proved:** once the walker has been home, only being at home again can replace the sentence that they had there. Starting over puts it first among the earlier ones, and no step loses any of those.
-- **Tested,** against a plain model on generated walks: their order, that none comes twice, and that a walk that never got home leaves none.
+### No evening is lost unless it's forgotten
+- **Proved:** once the walker has been home, only being at home again can replace the evening that they had there. Starting over, or walking on from another evening, queues it for the list, and it only leaves the queue by being handed over.
+- **Proved:** keeping an evening puts it first, once, and leaves the others in order. Only forgetting takes one off the list, it takes no other, and the page never does it unless the reader has said yes to a question.
+- **Tested:** the handing over, against a plain model on generated walks. Saving is only tested too, with full storage, a tab that's out of date, a spoiled walk, a spoiled evening and the last version's save.
+- **Neither:** the browser has no lock on its storage, so if two tabs keep an evening within a few milliseconds, one could be lost.
+
+### An evening tells what it told at home, and reading it changes nothing
+- **Proved:** an evening has just the walk and the passages that there were at home. Unfolding it changes neither, and opens only those passages. Walking on from it starts with the same ones, folded.
+- **Proved:** if an evening's code opens at all, it has the same decisions, bends and passages. The code has 36 characters and one more for each bend, and must end with a letter that's nowhere else in it.
+- **Tested:** that every code does open, on generated evenings, and that one that's cut short, breaks a rule or is too long doesn't.
+- **Tested:** that the page shows the same words as at home, and that reading saves nothing. An evening holds no prose, so a later version that edits the story edits it too.
 
 ### The page
 - **Tested:** under random clicks the page shows the words that the rules tell, each choice's button does what its label says, and all that a change of mind rewrites is marked, apart from that decision's own outcome. The other controls, the picture, saving, two tabs at once and the layout in windows of 37 shapes are only tested too.
-- **Checked at run time:** a saved walk is set aside if it couldn't keep the rules, as when it has a bend for something never noticed, has noticed something never shown, or has left an unresolved matter behind. The sentences of earlier walks are set aside with it.
+- **Checked at run time:** a saved walk is set aside if it couldn't keep the rules, as when it has a bend for something never noticed, has noticed something never shown, has shown a bend that isn't there, or has left an unresolved matter behind. A kept or sent evening is checked by the same rules.
 
 ## Where the brief was silent
 - The walker starts out avoiding the message, as the first sentence admits, so the very first attempt to skip ahead grows the lane.
 - Once something is hurried past, it can only be decided at its newest bend, and the village goes on telling how it was passed.
 - Reopening a phrase is only remembering. It doesn't move the walker, so it can't add a bend.
-- A walk is remembered by the last sentence that it had at home, folded or not, even if the walker has since gone back down the lane.
+- Walking on from a sent evening doesn't keep it, but the copy is kept when it ends, as any walk is. Its inner passages are open, as if it had been read through and folded.
+- A link offers **Keep this evening** even if it's kept already, which moves it to the top. Forgetting an evening doesn't stop its links from opening.
+- An earlier version's sentence stays beside a new evening with the same words. It doesn't open, so it can't be forgotten.
+- If a spoiled walk had been home, and that evening can still be read, it's kept. An evening that can't be read stays in storage, and the reader is told until they dismiss the notice.
 - Folding takes a moment, and any step in that time calls it off, even one in another tab.
-- A tab that has missed another's steps, as when the browser had frozen it, catches up at the next click, and that click does nothing else.
+- A tab that has missed another's steps, as when the browser had frozen it, catches up at the next click, and that click does nothing else to the walk.
 - There's no limit on bends. The lane thins to fit them, though beyond about fifty they're hard to tell apart.
 
 ## The code
@@ -77,11 +88,12 @@ It's all in site/src.
 |-|-|
 | matters, walk | What can be avoided and decided, and when the lane bends |
 | outline, lines, telling | The tree of passages, the facts behind each line, and the words that result |
-| reading, journal | What's open, and what's saved |
+| reading, evening | What's open, and a walk as it stood at home |
+| journal, shelf, link | The saved walk, the kept evenings, and the code in a link |
 | story/ | The prose |
 | rules/ | The proofs about summaries, reopening and coming home. Those about bends are in walk and reading |
-| session | The page's state |
-| app, prose, controls, ending | The views |
+| session, visit, saving | The page's state: what's shown, the evening that's being read, and the browser's storage |
+| app, prose, controls, ending, evening_list, visit_views, sending, losses | The views |
 | picture/ | The lane's geometry and the drawings, whose colors are in site/paints.css |
 
 It uses Stet's look, icons, dialog, toasts and tooltips. It leaves extra/tree_view, which draws rows where this needs phrases in running prose, and extra/zoomable, since the whole lane always fits the picture, which pans by itself on a phone.
