@@ -38,7 +38,52 @@ table choice_digit(choice: Choice?) -> u8 {
   :mend_gate or :give or :leave_wild or :write => '3'
 }
 
+spec fn spells(code: [u8], evening: Evening) -> Bool {
+  (walk, seen) = (evening.reading.walk, evening.reading.seen)
+  code.size == bends_at + walk.bends.size + 1
+    and (every index, matter in Matter.all {
+      code[1 + index] == choice_digit(walk.decisions.get(matter))
+    })
+    and (every index, topic in Topic.all {
+      (code[topics_at + index] == '1') == seen.has(:topic(topic))
+    })
+    and every number, matter in walk.bends {
+      code[bends_at + number] == bend_letter(matter, seen.has(:bend(number)))
+    }
+}
+
+// A link can't open as any evening but the one that was sent.
+pub proof fn a_code_spells_one_evening(code: [u8], sent: Evening, opened: Evening) {
+  require spells(code, sent) and spells(code, opened)
+  claim every matter: Matter {
+    opened.reading.walk.decisions.get(matter) == sent.reading.walk.decisions.get(matter)
+  }
+
+  claim opened.reading.walk.bends == sent.reading.walk.bends
+  claim every passage: Passage {
+    opened.reading.seen.has(passage) == sent.reading.seen.has(passage)
+  }
+
+  prove every topic: Topic { Topic.all[Int(topic)] == topic }
+  prove every topic: Topic {
+    opened.reading.seen.has(:topic(topic)) == sent.reading.seen.has(:topic(topic))
+  }
+
+  prove every number: Size {
+    opened.reading.seen.has(:bend(number)) == sent.reading.seen.has(:bend(number))
+  } by {
+    if number < sent.reading.walk.bends.size {
+      prove (code[bends_at + number] <= 'Z') == sent.reading.seen.has(:bend(number))
+      prove (code[bends_at + number] <= 'Z') == opened.reading.seen.has(:bend(number))
+    }
+  }
+}
+
 pub fn encode(evening: Evening) -> Text {
+  claim spells(result.bytes, evening)
+
+  // So no part of a code is taken for a whole one.
+  claim every at in 0..result.size - 1 { result[at] != home }
   claim result.size == 36 + evening.reading.walk.bends.size
 
   (walk, seen) = (evening.reading.walk, evening.reading.seen)
@@ -55,15 +100,27 @@ pub fn encode(evening: Evening) -> Text {
 }
 
 pub fn decode(code: Str) -> Evening? {
+  claim if result is some(evening) { spells(code.bytes, evening) and code[code.size - 1] == home }
+
   if code.size <= bends_at or code[0] != version or code[code.size - 1] != home { return none }
   var decisions = Map<Matter, Choice>(), seen = Set<Passage>(), bends = List<Matter>()
   for index, matter in Matter.all {
+    invariant every at, other in Matter.all {
+      choice_digit(decisions.get(other)) == (if at < index { code[1 + at] } else { '0' })
+    }
+
     digit = code[1 + index]
     if digit == '0' { continue }
     decisions[matter] = try matter.choices().first_where(choice => choice_digit(choice) == digit)
   }
 
   for index, topic in Topic.all {
+    invariant every at, other in Topic.all {
+      seen.has(:topic(other)) == (at < index and code[topics_at + at] == '1')
+    }
+
+    invariant every at: Size { not seen.has(:bend(at)) }
+
     match code[topics_at + index] {
       '0' => {}
       '1' => seen.add(:topic(topic))
@@ -72,6 +129,15 @@ pub fn decode(code: Str) -> Evening? {
   }
 
   for number, letter in code.bytes[bends_at..code.size - 1] {
+    invariant every at, topic in Topic.all {
+      seen.has(:topic(topic)) == (code[topics_at + at] == '1')
+    }
+
+    invariant bends.size == number and every at: Size { at < number or not seen.has(:bend(at)) }
+    invariant every at, matter in bends {
+      code[bends_at + at] == bend_letter(matter, seen.has(:bend(at)))
+    }
+
     was_opened = letter is 'A'..='Z'
     bends.push(try Matter.all.first_where(matter => bend_letter(matter, was_opened) == letter))
     if was_opened { seen.add(:bend(number)) }

@@ -145,7 +145,14 @@ fn Reading.show(edit self, passage: Passage) {
 
   claim opens_the_way_to(passage, old self, self)
 
-  for outer in passage.path() {
+  path = passage.path()
+  prove every outer in path { outer.exists(@walk) }
+  for at, outer in path {
+    invariant every other: Passage {
+      @opened.has(other) == ((old @opened).has(other) or path[..at].has(other))
+        and @seen.has(other) == ((old @seen).has(other) or path[..at].has(other))
+    }
+
     @seen.add(outer)
     @opened.add(outer)
   }

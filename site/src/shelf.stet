@@ -32,9 +32,8 @@ pub fn Shelf.keep(edit self, entry: Entry) {
 }
 
 pub fn Shelf.forget(edit self, evening: Evening) {
-  claim every entry: Entry {
-    @entries.has(entry) == ((old @entries).has(entry) and entry != :evening(evening))
-  }
+  claim every entry in @entries { entry != :evening(evening) }
+  claim every entry in old @entries { entry == :evening(evening) or @entries.has(entry) }
 
   forgotten = Entry.evening(evening)
   @entries.retain(entry => entry != forgotten)
