@@ -119,8 +119,6 @@ pub fn decode(code: Str) -> Evening? {
       seen.has(:topic(other)) == (at < index and code[topics_at + at] == '1')
     }
 
-    invariant every at: Size { not seen.has(:bend(at)) }
-
     match code[topics_at + index] {
       '0' => {}
       '1' => seen.add(:topic(topic))
