@@ -38,6 +38,11 @@ body {
   background: var(--paper);
 }
 
+/* A toast mustn't cover the way back. */
+.visiting .toasts {
+  --toasts-inset: auto 1rem 7rem auto;
+}
+
 .picture {
   position: sticky;
   top: 0;

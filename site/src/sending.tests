@@ -95,3 +95,12 @@ test "an evening of 201 bends can be kept and read, but not sent" {
   tab.visit(tab.address().replace("kept", "sent"))
   expect tab.is_visible(refusal)
 }
+
+test "saying that the link is copied doesn't cover the way back" {
+  set_time_limit(2m)
+  (width, height) = each((320, 568), (1280, 800))
+  tab = open_tab(long_way_link)
+  tab.resize(width, height)
+  tab.click("Copy a link")
+  expect not tab.bounding_box(css(".toast")).overlaps(tab.bounding_box("Back to my walk"))
+}
