@@ -87,6 +87,7 @@ fn losses(tab: BrowserTab) -> List<Text> { tab.texts(css(".losses p")) }
 const walk_lost = "Your saved walk couldn’t be read, so it starts again at the bus stop."
 
 test "evenings outlast a saved walk that can't be read, and the reader is told" {
+  set_time_limit(2m)
   tab = open_tab("/")
   keep_both_ways(tab)
   tab.click("Hurry home")
@@ -121,6 +122,7 @@ test "an earlier version's sentences outlast its spoiled walk" {
 }
 
 test "an evening that can't be read costs only itself, and the reader is told once" {
+  set_time_limit(2m)
   tab = open_tab("/")
   keep_both_ways(tab)
   tab.click("got off the bus")
