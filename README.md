@@ -4,7 +4,7 @@
 
 That's the whole story, until you linger on some of it. Any underlined phrase unfolds into more detail, and four decisions are hidden in the folds. Each one rewrites the summaries around it and the story that follows, and what changed is marked in gold. You can change your mind at any time.
 
-The walker goes to each phrase as you first open it. If that takes them past something that they've noticed and not dealt with, the lane grows a bend, which brings them round to the same thing again. **Walk on**, **Hurry home** and the landmarks in the picture move them too. At home, **Fold the story** closes it all back into one changed sentence. The browser keeps your walk, and each earlier evening, to unfold again or to send.
+Until they're home, the walker goes to each phrase as you first open it. If that takes them past something that they've noticed and not dealt with, the lane grows a bend, which brings them round to the same thing again. **Walk on**, **Hurry home** and the landmarks in the picture move them too. At home, **Fold the story** closes it all back into one changed sentence. The browser keeps your walk, and each earlier evening, to unfold again or to send.
 
 It's written in Stet, whose pages are experimental, and it has only been tried in Chromium. It needs Node 22.15 or later.
 
@@ -13,11 +13,17 @@ It's written in Stet, whose pages are experimental, and it has only been tried i
     stet test --thorough --scripts    # a few of the tests need Chromium
     stet release                      # writes the site to site/dist
 
+## Reading from home
+- **The walker stays home** while a passage is read for the first time. It has the words that it would have if they'd gone back to it, and counts in the tally, in the evening that's kept and in its link. Folding, or closing the sentence's phrases by hand, brings the ending back.
+- **Noticing is more than reading.** Nobody is home with a noticed matter unresolved, so first opening the phrase that shows Mrs. Okoro, the dog or Plot Nine still takes the walker there. The evening has all that was read before that phrase, and gains the rest when they get home again.
+- **The landmarks** still move the walker, and once they've left home, so does each first opening.
+
 ## Evenings
 - **An evening** is a walk as it last stood at home: its decisions, its bends in order, and which passages had ever been opened. It's kept when that walk ends, even if the walker has since gone back down the lane. Two are the same only if all three match, and a repeat moves to the top.
 - **Evenings** lists them newest first, each with its sentence and a tally of its decisions and passages. The ending shows its own tally, and lists the others. A sentence that an earlier version kept stays in the list, and doesn't open.
 - **Reading one** changes nothing. It opens folded, beside its own lane, and only the phrases that were opened on that walk unfold, to the words that they had at home. **Walk on from here** ends the walk in progress as **Start over** does, and puts a copy of the evening in its place.
 - **Copy a link** gives an address that holds the evening itself, if it has at most 200 bends. A visitor adds it to their list by **Keep this evening**. A link is refused if its evening is cut short, isn't at home, has more bends than that, or breaks a rule that a saved walk must keep.
+- **Back to my walk** leaves an evening or a refused link. While nothing has ever been opened on the walk in progress, it says **Start a walk**, and there's no remark that the walk is as it was left.
 - **No evening is lost** except by **Forget this evening**, which asks first. They outlast a saved walk that can't be read, and one that can't be read costs only itself. The reader is told of either loss.
 
 On a phone, every avoided matter can be read without scrolling sideways, and the picture doesn't cover a button that has the focus.
