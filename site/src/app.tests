@@ -47,7 +47,7 @@ test "a finished walk is remembered even if the reader looks back into it before
   tab = open_tab("/")
   go_the_short_way(tab)
   fold_up(tab)
-  click_all(tab, ["got off the bus", "Start over", "Go back"])
+  click_all(tab, [each("got off the bus", "Go to the bus stop"), "Start over", "Go back"])
   click_all(tab, ["Hurry home", "Just listen", "Go home"])
   fold_up(tab)
   expect tab.texts(css(".ending .sentence")) == [short_way]

@@ -1,7 +1,7 @@
 import test_tabs { css, open_tab, wait }
 import ./helpers {
-  click_all, find_the_letter, fold_up, go_the_long_way, go_the_short_way, long_way, short_way,
-  status_line, story,
+  click_all, find_the_letter, fold_up, go_the_long_way, go_the_short_way, lane, listed, long_way,
+  short_tally, short_way, start_over, status_line, story,
 }
 
 with test_tabs
@@ -30,7 +30,7 @@ test "opening something while the story is folding calls the folding off" {
   tab.click("got off the bus")
   wait(2s)
   expect tab.is_visible("the old wooden shelter") and tab.count(css(".folding")) == 0
-  expect status_line(tab) == "You are at the bus stop."
+  expect status_line(tab) == "You are home."
 }
 
 test "a step in another tab calls the folding off too" {
@@ -64,4 +64,61 @@ test "the ending shows its own tally" {
   go_the_long_way(tab)
   fold_up(tab)
   expect story(tab) == long_way and tab.texts(css(".tally")) == ["2 of 4 decisions, 8 passages"]
+}
+
+test "reading what was missed leaves the walker home, and folding brings back the ending" {
+  tab = open_tab("/")
+  go_the_short_way(tab)
+  fold_up(tab)
+  click_all(tab, ["got off the bus", "the old wooden shelter"])
+  expect status_line(tab) == "You are home."
+  expect lane(tab) == "The lane, with no bends on the hill. You are home."
+  fold_up(tab)
+  expect story(tab) == short_way and tab.texts(css(".tally")) == ["1 of 4 decisions, 5 passages"]
+}
+
+test "a passage that was hurried past is read from home as it was left, even after a reload" {
+  tab = open_tab("/")
+  go_the_long_way(tab)
+  fold_up(tab)
+  tab.click("put off my sister’s message")
+  tab.reload()
+  tab.click("one new message, getting older")
+  expect tab.count(css("#fold-phone .choices")) == 0
+  expect tab.texts(css("#fold-phone"))
+    .join("")
+    .ends_with("I put it away. There would be a signal some other day.")
+  expect status_line(tab) == "You are home."
+  expect lane(tab) == "The lane, with two bends on the hill. You are home."
+  fold_up(tab)
+  expect story(tab) == long_way and tab.texts(css(".tally")) == ["2 of 4 decisions, 10 passages"]
+}
+
+test "a landmark takes the walker from home, and then a first opening moves them as ever" {
+  tab = open_tab("/")
+  go_the_short_way(tab)
+  tab.click("Go to the green gate")
+  expect status_line(tab) == "You are at the green gate."
+  tab.click("got off the bus")
+  expect status_line(tab) == "You are at the bus stop."
+  start_over(tab)
+  expect listed(tab) == [short_way, short_tally]
+}
+
+test "noticing something takes the walker from home, and what they'd read there is still kept" {
+  (approach, phrase, place, title) = each(
+    ("came to a green gate", "a neighbor", "at the green gate", "Mrs. Okoro"),
+    ("crossed the mill bridge", "a black and white dog", "on the mill bridge", "the dog"),
+    ("went along by the allotments", "Plot Nine", "by the allotments", "Plot Nine"),
+  )
+
+  tab = open_tab("/")
+  go_the_short_way(tab)
+  click_all(tab, ["took the lane", approach])
+  expect status_line(tab) == "You are home."
+  tab.click(phrase)
+  expect lane(tab) == "The lane, with no bends on the hill. You are {place}."
+  expect tab.is_visible("Face {title}") and not tab.is_visible("Fold the story")
+  start_over(tab)
+  expect listed(tab) == [short_way, "1 of 4 decisions, 5 passages"]
 }

@@ -53,10 +53,12 @@ pub fn Reading.with_open(self, passages: Set<Passage>) -> Reading {
   Reading { ..self, opened: passages.intersection(@seen) }
 }
 
-// Opening a passage for the first time takes the walker there. After that it's only remembering.
+// Opening a passage for the first time takes the walker there. After that it's only remembering, as
+// it is from home, unless the passage shows them something that they'll have to face.
 pub fn Reading.open(edit self, passage: Passage) {
   spec before = old self
-  claim if passage.exists(before.walk) and not before.seen.has(passage) {
+  spec stays_home = before.walk.is_home() and notices(passage) is none
+  claim if passage.exists(before.walk) and not before.seen.has(passage) and not stays_home {
     @walk.position == passage.first_stop(before.walk)
       and bent_on_the_way(@walk.position, before.walk, @walk)
   } else {
@@ -72,11 +74,14 @@ pub fn Reading.open(edit self, passage: Passage) {
 
   claim if passage.exists(before.walk) { @opened.has(passage) }
   claim every other: Passage {
-    other == passage or @opened.has(other) == before.opened.has(other)
+    other == passage
+      or (@opened.has(other) == before.opened.has(other)
+        and @seen.has(other) == before.seen.has(other))
   }
 
   if not passage.exists(@walk) { return }
-  if not @seen.has(passage) {
+  is_merely_read = @walk.is_home() and notices(passage) is none
+  if not @seen.has(passage) and not is_merely_read {
     @walk.go(passage.first_stop(@walk))
     if notices(passage) is some(matter) { @walk.notice(matter) }
   }

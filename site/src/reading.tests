@@ -1,4 +1,5 @@
 import ./plain_sentence { plain_sentence }
+import ./samples { Moves, evening_after }
 import ./telling { details, outcome, sentence, summary }
 
 type Few = Size where it < 64
@@ -61,6 +62,24 @@ test "reopening a phrase that lies beyond a waiting matter isn't hurrying" {
   reading.close(:topic(:bridge))
   reading.open(:topic(:bridge))
   expect reading.walk.position == 1 and reading.walk.bends.is_empty()
+}
+
+test "from home, each passage is read where the walker is, apart from the three that they notice" (
+  moves: Moves,
+) {
+  at_home = evening_after(moves).reading
+  bends = List.filled_by(at_home.walk.bends.size, number => Passage.bend(number))
+  for passage in Topic.all.map(topic => Passage.topic(topic)) + bends {
+    if at_home.seen.has(passage) or not passage.exists(at_home.walk) { continue }
+    var stayed = copy at_home, went_back = copy at_home
+    stayed.open(passage)
+    went_back.walk_to(0)
+    went_back.open(passage)
+    expect stayed.seen.has(passage)
+    expect full_text(passage, stayed.walk) == full_text(passage, went_back.walk)
+    is_noticed = passage is :topic(:neighbor) | :topic(:dog) | :topic(:plot)
+    expect stayed.walk == if is_noticed { went_back.walk } else { at_home.walk }
+  }
 }
 
 test "making for home opens the bend that gets in the way" {

@@ -145,7 +145,7 @@ test "an evening that can't be read costs only itself, and the reader is told on
 test "the walk carries on if only the evening that it last had at home can't be read" {
   tab = open_tab("/")
   go_the_short_way(tab)
-  tab.click("got off the bus")
+  tab.click("Go to the bus stop")
   saved = tab.stored(:local, "the-long-way-home") else panic("nothing was saved")
   tab.store(:local, "the-long-way-home", saved.replace(`"position":5`, `"position":4`))
   expect losses(tab) == ["1 saved evening couldn’t be read."]

@@ -54,6 +54,20 @@ test "a link opens its evening in another browser, whose list it only joins by b
   expect copy_a_link(visitor) == long_way_link
 }
 
+test "a passage that's read from home and closed again is in the ending's tally and its link" {
+  sender = open_tab("/")
+  go_the_short_way(sender)
+  fold_up(sender)
+  click_all(sender, ["got off the bus", "got off the bus"])
+  expect story(sender) == short_way and sender.is_visible("Walk it again")
+  expect sender.texts(css(".tally")) == ["1 of 4 decisions, 4 passages"]
+
+  visitor = open_tab(copy_a_link(sender), browser: "visitor")
+  visitor.click("Unfold it all")
+  passages = visitor.texts(css(".fold"))
+  expect passages.size == 4 and passages[0].starts_with("It was the last bus")
+}
+
 test "a link that's cut short, or has a bend for a dog who was never noticed, changes nothing" {
   set_time_limit(2m)
   visitor = open_visitor()

@@ -47,6 +47,9 @@ test "evenings with one sentence are both kept, and a repeat moves to the top" {
   go_the_short_way(tab)
   tab.click("got off the bus")
   start_over(tab)
+  expect listed(tab) == [short_way, "1 of 4 decisions, 4 passages", short_way, short_tally]
+  go_the_short_way(tab)
+  start_over(tab)
   expect listed(tab) == [short_way, short_tally, short_way, "1 of 4 decisions, 4 passages"]
 }
 
@@ -133,15 +136,32 @@ test "walking on asks before it ends a walk that's begun, and keeps that if it g
   go_the_long_way(tab)
   start_over(tab)
   go_the_short_way(tab)
-  tab.click("got off the bus")
+  tab.click("Go to the bus stop")
   open_evening(tab, long_way)
   saved = all_saved(tab)
   click_all(tab, ["Walk on from here", "Keep my walk"])
   expect all_saved(tab) == saved
   click_all(tab, ["Unfold it all", "Walk on from here", "Replace my walk"])
   expect story(tab) == long_way and listed(tab) == [short_way, short_tally, long_way, long_tally]
-  tab.click("got off the bus")
+  tab.click("Go to the bus stop")
   expect status_line(tab) == "You are at the bus stop."
+}
+
+test "what's read from home after walking on is kept in the copy, and not in the evening itself" {
+  tab = open_tab("/")
+  go_the_long_way(tab)
+  at_home = story(tab)
+  start_over(tab)
+  open_evening(tab, long_way)
+  click_all(tab, ["Walk on from here", "got off the bus"])
+  expect status_line(tab) == "You are home."
+  start_over(tab)
+  expect listed(tab) == [long_way, "2 of 4 decisions, 9 passages", long_way, long_tally]
+
+  tab.click("Evenings")
+  tab.click(css("dialog li:nth-child(2) button"))
+  expect not tab.texts(css(".phrase")).has("got off the bus")
+  expect_to_read_the_long_way(tab, at_home)
 }
 
 test "walking on, in a tab that's out of date, doesn't erase a newer walk unasked" {
