@@ -6,7 +6,7 @@ import ./shelf { Entry }
 
 pub type Journal {
   pub readonly reading: Reading = Reading(),
-  // Looking back into a finished story can take the walker away from home, with this evening.
+  // A landmark, or something newly noticed, can take the walker away from home, with this evening.
   last_at_home: Evening? = none,
   // A walk that has ended waits here until the shelf has been saved with it. The oldest is first.
   finished: List<Entry> = [],
@@ -77,8 +77,11 @@ pub fn Journal.take_step(edit self, step: pure fn(edit Reading)) {
   // Only being at home can replace the evening that the walker came home with.
   claim @reading.walk.is_home() or @homecoming() == (old self).homecoming()
 
-  if Evening.of(@reading) is some(evening) { @last_at_home = evening }
+  before = Evening.of(@reading)
   step(edit @reading)
+
+  // This is also what's rescued if the walk is spoiled, so it keeps up with what's read at home.
+  if before is some(evening) { @last_at_home = Evening.of(@reading) else evening }
 }
 
 // A walk that got home leaves its evening behind.

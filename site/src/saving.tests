@@ -196,3 +196,12 @@ test "an evening that's forgotten while it waits for room doesn't come back" {
   tab.reload()
   expect listed(tab) == [long_way, long_tally]
 }
+
+test "a walk that's spoiled at home is kept with the last passage that was read there" {
+  tab = open_tab("/")
+  go_the_short_way(tab)
+  tab.click("got off the bus")
+  saved = tab.stored(:local, "the-long-way-home") else panic("nothing was saved")
+  tab.store(:local, "the-long-way-home", saved.replace(`"opened":[{`, `"opened":[0,{`))
+  expect losses(tab) == [walk_lost] and listed(tab) == [short_way, "1 of 4 decisions, 4 passages"]
+}
