@@ -1,6 +1,7 @@
 // The bar beneath the story, which says where things stand and moves the walker on.
 import icons { Icon }
 import ./matters { Matter }
+import ./saving
 import ./session
 import ./story/hill { count_bends }
 import ./visit
@@ -46,13 +47,18 @@ pub view Controls() {
 
 // The way back is kept clear of where "Hurry home" will be, or a double click would bend the lane.
 pub view VisitControls() {
+  live has_walk = not saving.in_progress.seen.is_empty()
+
   <footer class="controls">
     <div class="moves way-back">
       <p role="status">
         if visit.is_from_list { "This one is kept. " }
-        "Your walk is as you left it."
+        if @has_walk { "Your walk is as you left it." }
       </p>
-      <button on.click={visit.leave()}><Icon name={icons.footprints}/>"Back to my walk"</button>
+      <button on.click={visit.leave()}>
+        <Icon name={icons.footprints}/>
+        if @has_walk { "Back to my walk" } else { "Start a walk" }
+      </button>
     </div>
     if visit.evening is not none {
       <div class="moves">

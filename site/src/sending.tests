@@ -2,7 +2,7 @@ import test_tabs { BrowserTab, css, open_tab }
 import ./helpers {
   all_saved, click_all, expect_to_read_the_long_way, fold_up, go_the_long_way, go_the_short_way,
   listed, long_tally, long_way, open_phrases, open_tab_after, short_tally, short_way, start_over,
-  story,
+  status_line, story,
 }
 import ./samples { evening_with_bends }
 
@@ -68,6 +68,24 @@ test "a passage that's read from home and closed again is in the ending's tally 
   expect passages.size == 4 and passages[0].starts_with("It was the last bus")
 }
 
+test "a friend is offered a walk until they've opened something, even if it's closed again" {
+  tab = open_tab(each(long_way_link, long_way_link[..20]))
+  address = tab.address()
+  expect status_line(tab) == "" and not tab.is_visible("Back to my walk")
+  click_all(tab, ["Start a walk", "got off the bus", "got off the bus"])
+  expect open_phrases(tab) == [] and tab.address() == "/"
+  tab.visit(address)
+  expect status_line(tab) == "Your walk is as you left it."
+  expect tab.is_visible("Back to my walk") and not tab.is_visible("Start a walk")
+
+  tab.visit(long_way_link)
+  saved = all_saved(tab)
+  tab.click("Walk on from here")
+  expect tab.is_visible("Walk on from this evening?")
+  tab.click("Keep my walk")
+  expect all_saved(tab) == saved
+}
+
 test "a link that's cut short, or has a bend for a dog who was never noticed, changes nothing" {
   set_time_limit(2m)
   visitor = open_visitor()
@@ -113,8 +131,14 @@ test "an evening of 201 bends can be kept and read, but not sent" {
 test "saying that the link is copied doesn't cover the way back" {
   set_time_limit(2m)
   (width, height) = each((320, 568), (1280, 800))
-  tab = open_tab(long_way_link)
+  (tab, way_back) = if each(true, false) {
+    (open_visitor(), "Back to my walk")
+  } else {
+    (open_tab("/"), "Start a walk")
+  }
+
+  tab.visit(long_way_link)
   tab.resize(width, height)
   tab.click("Copy a link")
-  expect not tab.bounding_box(css(".toast")).overlaps(tab.bounding_box("Back to my walk"))
+  expect not tab.bounding_box(css(".toast")).overlaps(tab.bounding_box(way_back))
 }

@@ -20,6 +20,25 @@ test "a kept evening unfolds to the words that it had at home, and can't be chan
   expect_to_read_the_long_way(tab, at_home)
 }
 
+test "a choice that's pressed in an evening decides nothing on the walk that's yet to start" {
+  tab = open_tab("/")
+  opening = story(tab)
+  go_the_long_way(tab)
+  start_over(tab)
+  open_evening(tab, long_way)
+  expect status_line(tab) == "This one is kept."
+  tab.click("Unfold it all")
+  saved = all_saved(tab)
+
+  // The message is the one matter that a new walk has noticed, so only its choices could leak.
+  tab.fire_event("Call her, without listening", "click")
+  expect tab.texts(css("[aria-pressed=true]")) == ["Hold the ladder for her", "Just listen"]
+  tab.click("Start a walk")
+  expect lane(tab) == "The lane, with no bends on the hill. You are at the bus stop."
+  expect tab.texts(css(".avoided button")) == ["Nell’s message"]
+  expect story(tab) == opening and all_saved(tab) == saved
+}
+
 test "a reload stays on an evening, and either way back finds the walk as it was" {
   tab = open_tab("/")
   go_the_short_way(tab)
@@ -180,7 +199,9 @@ test "a second click where the way back was doesn't hurry the walker" {
   tab = open_tab("/")
   go_the_short_way(tab)
   start_over(tab)
+  way_back = each("Start a walk", "Back to my walk")
+  if way_back == "Back to my walk" { click_all(tab, ["got off the bus", "got off the bus"]) }
   hurry = tab.bounding_box("Hurry home")
   open_evening(tab, short_way)
-  expect not tab.bounding_box("Back to my walk").overlaps(hurry)
+  expect not tab.bounding_box(way_back).overlaps(hurry)
 }
