@@ -65,6 +65,12 @@ pub fn Reading.open(edit self, passage: Passage) {
     identical(@walk, before.walk)
   }
 
+  // Reading never costs the walker their place at home, unless it gives them something to face.
+  claim if before.walk.is_home() {
+    @walk.bends == before.walk.bends
+      and (@walk.is_home() or any matter: Matter { @walk.is_avoiding(matter) })
+  }
+
   // The walker notices just what this passage shows.
   claim every matter: Matter {
     @walk.noticed.has(matter)

@@ -1,7 +1,9 @@
 // The fourth rule: at home, the story folds back to one changed sentence. The sentence is made of
 // the summaries of the passages that lie directly in the tale.
+import ../journal { Journal }
 import ../lines { Fact, Script, holds }
 import ../matters { Choice }
+import ../outline { Passage }
 import ../reading { Reading }
 import ../telling { told }
 import ../walk { Walk }
@@ -27,6 +29,30 @@ pub fn deciding_leads_home(
   after.walk_to(after.walk.home())
   after.fold()
   after.walk.is_home() and after.is_folded() and after.walk.bends == before.walk.bends
+}
+
+// Whether a passage that's read while staying at home is in the evening that's kept, along with all
+// that was read before it, wherever the walker goes next.
+pub fn what_is_read_at_home_is_kept(before: Journal, passage: Passage, stop: Int) -> Bool {
+  require before.reading.walk.is_home() and passage.exists(before.reading.walk)
+  claim result
+
+  var after = copy before
+  after.take_step(reading => reading.open(passage))
+  has_stayed = after.reading.walk.is_home()
+  spec read = after.reading
+  prove read.seen.has(passage)
+  prove every other in before.reading.seen { read.seen.has(other) }
+  after.take_step(reading => reading.walk_to(stop))
+  prove every other in read.seen { after.reading.seen.has(other) }
+  spec last = after.reading
+  after.start_over()
+  some(:evening(kept)) = after.unshelved().last() else return false
+  prove if last.walk.is_home() { kept.reading.seen == last.seen }
+  prove if not last.walk.is_home() and has_stayed { kept.reading.seen == read.seen }
+  prove if not last.walk.is_home() and not has_stayed { kept.reading.seen == before.reading.seen }
+  (kept.reading.seen.has(passage) or not has_stayed)
+    and before.reading.seen.all(other => kept.reading.seen.has(other))
 }
 
 spec fn says(phrase: Script, fact: Fact) -> Bool {
