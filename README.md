@@ -59,6 +59,11 @@ Reopening a later passage, or deciding in one, never bends the lane.
 - **Proved,** by the facts of those phrases: each decision is told by one of them. At home, the last one tells how the message was dealt with, and the opening's "did not listen" and "walked home" are gone.
 - **Tested:** that the phrases make one sentence, which is word for word a plain model's. That's tried on all 2,058 ways home that pass each matter at most once and in the lane's order, no two of which end alike, and on generated readings finished with generated choices.
 
+### Whatever is read while staying at home is in the evening
+- **Proved:** from home, opening a passage leaves the walk exactly as it was, unless it shows the walker something that they then have to face. It never adds a bend. Away from home, a first opening takes the walker to its passage.
+- **Proved:** if the walker reads a passage and stays home, then goes to any stop and starts over, the evening that's queued for the list has that passage and all that were read before it.
+- **Tested:** that the passage has the words that it would have down the lane, on generated evenings, and that the page counts it in the tally and puts it in the link. So is reading from home after a reload or **Walk on from here**, and that a walk that's spoiled at home is rescued with its last passage.
+
 ### No evening is lost unless it's forgotten
 - **Proved:** once the walker has been home, only being at home again can replace the evening that they had there. Starting over, or walking on from another evening, queues it for the list, and it only leaves the queue by being handed over.
 - **Proved:** keeping an evening puts it first, once, and leaves the others in order. Only forgetting takes one off the list, it takes no other, and the page never does it unless the reader has said yes to a question.
@@ -69,7 +74,7 @@ Reopening a later passage, or deciding in one, never bends the lane.
 - **Proved:** an evening has just the walk and the passages that there were at home. Unfolding it changes neither, and opens only those passages. Walking on from it starts with the same ones, folded.
 - **Proved:** if an evening's code opens at all, it has the same decisions, bends and passages. The code has 36 characters and one more for each bend, and must end with a letter that's nowhere else in it.
 - **Tested:** that every code does open, on generated evenings, and that one that's cut short, breaks a rule or is too long doesn't.
-- **Tested:** that the page shows the same words as at home, and that reading saves nothing. An evening holds no prose, so a later version that edits the story edits it too.
+- **Tested:** that the page shows the same words as at home, and that reading saves nothing, even if a choice is pressed. An evening holds no prose, so a later version that edits the story edits it too.
 
 ### The page
 - **Tested:** under random clicks the page shows the words that the rules tell, each choice's button does what its label says, and all that a change of mind rewrites is marked, apart from that decision's own outcome. The other controls, the picture, saving, two tabs at once and the layout in windows of 37 shapes are only tested too.
@@ -97,7 +102,7 @@ It's all in site/src.
 | reading, evening | What's open, and a walk as it stood at home |
 | journal, shelf, link | The saved walk, the kept evenings, and the code in a link |
 | story/ | The prose |
-| rules/ | The proofs about summaries, reopening and coming home. Those about bends are in walk and reading |
+| rules/ | The proofs about summaries, reopening, and coming home and reading there. Those about bends are in walk and reading |
 | session, visit, saving | The page's state: what's shown, the evening that's being read, and the browser's storage |
 | app, prose, controls, ending, evening_list, visit_views, sending, losses | The views |
 | picture/ | The lane's geometry and the drawings, whose colors are in site/paints.css |

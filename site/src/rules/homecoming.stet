@@ -48,6 +48,8 @@ pub fn what_is_read_at_home_is_kept(before: Journal, passage: Passage, stop: Int
   spec last = after.reading
   after.start_over()
   some(:evening(kept)) = after.unshelved().last() else return false
+
+  // The evening is the latest of the three readings that was at home.
   prove if last.walk.is_home() { kept.reading.seen == last.seen }
   prove if not last.walk.is_home() and has_stayed { kept.reading.seen == read.seen }
   prove if not last.walk.is_home() and not has_stayed { kept.reading.seen == before.reading.seen }
