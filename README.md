@@ -30,55 +30,65 @@ On a phone, every avoided matter can be read without scrolling sideways, and the
 
 ## The rules, and how they're kept
 
-The proofs are about the walk, and about which lines are told. None of them reads English or covers what a view draws, and none says anything about a call that panics.
+The proofs cover the steps of a walk, which lines of the story are chosen, the list of evenings and the code in a link. Three gaps apply to all of the rules below.
+- **The words.** No proof reads English, or checks that the chosen lines are the ones that are put into words.
+- **The page.** That each button takes the right step, that the page draws the result, and that the browser saves it and reads it back, are only tested.
+- **Panics.** No proof says anything about a step that panics.
 
 ### A summary never contradicts the details beneath it
-Each line of the story lists the facts that it relies on, such as "the gate was mended", and is only told where they hold.
+Each line of the story is tagged with the facts that it relies on, such as "the gate was mended", and is only chosen where they hold.
 - **Proved:** each fact holds just when the walker's decisions and bends say that it does.
-- **Proved:** no fact of a summary denies a fact that's told beneath it, at any depth, where two facts deny each other whenever they can't both be so. There's one exception. The hill may sum up "finally called my sister" above a bend where "I went by", so long as a later bend comes back to her.
-- **Tested:** that the phrases in a passage's words are the passages that the proof takes to be beneath it.
-- **Tested:** each line carries just the facts that its words tell. The test has its own list of giveaway phrases, in story/cues.tests, so a new line with a fact needs a phrase there.
-- **Tested,** by reading the finished words with that list: the story tells just what was decided and put off, and whatever a summary says was done or put off is told again beneath it. That's tried on all 4,096 walks in which each matter is decided in any way or not at all, and hurried past once or not at all, and on generated walks whose bends repeat in any order.
+- **Proved:** a summary's facts never conflict with those of a line beneath it, at any depth. There's one exception. The hill may sum up "finally called my sister" above a bend where "I went by", so long as a later bend comes back to her.
+- **Tested:** that the phrases in a passage are the ones that the proof takes to be beneath it.
+- **Tested:** that each line's tags match its words. The test has its own list of giveaway phrases, in story/cues.tests, so a new line with a fact needs a phrase there.
+- **Tested,** by searching the finished story for those phrases: it tells just what was decided and put off, and whatever a summary says of that is told again beneath it. That's tried on all 4,096 ways to decide each matter or not, and to hurry past it once or not, and on generated walks whose bends repeat in any order.
 - **Neither:** that the list reads the English rightly, or that the rest of the prose is consistent. A line that has no fact and no listed phrase could say anything. Those were checked by reading.
 
 ### Closing and reopening a passage restores its text, unless an earlier decision has changed it
 A passage can also be changed by a decision inside it. Hurrying past something is a decision: the decision to put it off.
-- **Proved:** closing a passage and opening it again leaves the walk, and what's open, exactly as they were. Closing or opening one passage opens or closes no other, and deciding opens or closes none. Walking to a stop or facing a matter opens just its passage and those around it, and closes none. However much happens in between, reopening doesn't move the walker or change the walk.
-- **Proved:** no number of decisions and hurries beyond a passage's end can change its lines, or the words of its summary and its outcome.
+- **Proved:** closing a passage and opening it again leaves the walk, and what's open, exactly as they were. Reopening never moves the walker or changes the walk, however much has happened in between.
+- **Proved:** opening or closing one passage opens or closes no other, and nor does deciding. Walking to a stop or facing a matter opens just its passage and those around it, and closes none.
+- **Proved:** deciding or hurrying further along the lane never changes a passage's lines, or the words of its summary and its outcome.
 - **Tested,** on generated readings: the words of its details come back the same too, with the phrases in them filled in.
 
 ### New bends arise only from matters that the walker has noticed and left unresolved
 Reopening a later passage, or deciding in one, never bends the lane.
-- **Proved,** of every method of a walk or a reading, including one that's added later: a new bend is for a matter that was already noticed and unresolved, and that the walker has just passed. No bend is lost. Starting over replaces the whole reading, and is outside that.
-- **Proved:** opening a phrase for the first time, walking to a stop and facing a matter each add exactly one bend for each such matter that they pass, and no other step adds any. Only opening a phrase makes the walker notice anything, and the walker is never home with a noticed matter unresolved.
-- **Proved:** the walker has noticed Mrs. Okoro, the dog or Plot Nine just when that one's own phrase has been opened, by whatever means.
-- **Tested:** that the words of those phrases are the ones that show them, and that the picture draws the bends that the story tells.
+- **Proved,** of every step of a walk, including one that's added later: a new bend is for a matter that was already noticed and unresolved, and that the walker has just passed. No bend is lost while the walk lasts. **Start over** and **Walk on from here** end it.
+- **Proved:** opening a phrase for the first time, walking to a stop and facing a matter each add exactly one bend for each such matter that they pass. No other step adds any. The walker is never home with a noticed matter unresolved.
+- **Proved:** the walker has noticed Mrs. Okoro, the dog or Plot Nine just when that one's own phrase has been opened. No other step makes them notice anything.
+- **Tested:** that those are the phrases whose words show them, and that the picture draws the bends that the story tells.
 
 ### At home, you can fold the story back to one changed sentence
-- **Proved:** from any reading, deciding each noticed matter in any way lets the walker go home without another bend. Folding closes the sentence's own phrases, and changes nothing else.
-- **Proved,** by the facts of those phrases: each decision is told by one of them. At home, the last one tells how the message was dealt with, and the opening's "did not listen" and "walked home" are gone.
-- **Tested:** that the phrases make one sentence, which is word for word a plain model's. That's tried on all 2,058 ways home that pass each matter at most once and in the lane's order, no two of which end alike, and on generated readings finished with generated choices.
+- **Proved:** at any point, deciding each noticed matter in any way lets the walker go home without another bend. Folding closes the sentence's own phrases, and changes nothing else.
+- **Proved,** going by the lines' tags: each decision is told by one of those phrases. At home, the last one tells how the message was dealt with, and the opening's "did not listen" and "walked home" are gone.
+- **Tested:** that the phrases make one sentence, which matches a plain model's word for word. That's tried on generated walks, and on all 2,058 ways home that pass each matter at most once and in the lane's order. No two of those end alike.
 
 ### Whatever is read while staying at home is in the evening
-- **Proved:** from home, opening a passage leaves the walk exactly as it was, unless it shows the walker something that they then have to face. It never adds a bend. Away from home, a first opening takes the walker to its passage.
-- **Proved:** if the walker reads a passage and stays home, then goes to any stop and starts over, the evening that's queued for the list has that passage and all that were read before it.
-- **Tested:** that the passage has the words that it would have down the lane, on generated evenings, and that the page counts it in the tally and puts it in the link. So is reading from home after a reload or **Walk on from here**, and that a walk that's spoiled at home is rescued with its last passage.
+- **Proved:** from home, opening a passage never adds a bend. It leaves the walk exactly as it was, unless it's the first sight of Mrs. Okoro, the dog or Plot Nine. Away from home, a first opening takes the walker to its passage.
+- **Proved:** a passage that's read while staying home is in the evening that's set aside for the list, with all that was read before it. That holds even if the walker goes to another stop before starting over.
+- **Tested:** that the passage has the words that it would have down the lane, and that it's in the tally and the link, even after a reload or **Walk on from here**.
 
 ### No evening is lost unless it's forgotten
-- **Proved:** once the walker has been home, only being at home again can replace the evening that they had there. Starting over, or walking on from another evening, queues it for the list, and it only leaves the queue by being handed over.
-- **Proved:** keeping an evening puts it first, once, and leaves the others in order. Only forgetting takes one off the list, it takes no other, and the page never does it unless the reader has said yes to a question.
-- **Tested:** the handing over, against a plain model on generated walks. Saving is only tested too, with full storage, a tab that's out of date, a spoiled walk, a spoiled evening and the last version's save.
-- **Neither:** the browser has no lock on its storage, so if two tabs keep an evening within a few milliseconds, one could be lost.
+When a walk ends, its evening is set aside, and waits there until the list has been saved with it. What's proved is each step on the way. That a saved evening is still there at the next visit is only tested.
+- **Proved:** leaving home doesn't change the evening that the walker had there. Only a step that ends at home replaces it. Starting over, or walking on from another evening, sets it aside, and it stays there until the page releases it.
+- **Proved:** keeping an evening puts it first, once, and leaves the others in order. Forgetting takes off just that one, and the page never forgets one unless the reader has said yes to a question.
+- **Tested:** that each evening that's set aside reaches the list, and that the page never empties or replaces the list. That includes full storage, a tab that's out of date, a spoiled walk, a spoiled evening and the last version's save.
+- **Neither:** an evening can still be lost in these ways, which REVIEWS.md describes.
+  - If storage is full or blocked, an evening may last only until the tab is reloaded or closed. The page calls it kept all the same. It does warn that it couldn't save, but not again once that's dismissed.
+  - If the browser crashes, the walk in progress can lose up to a minute, even if it had got home.
+  - If the saved walk is spoiled, its evening may go with it, or be kept as it stood on an earlier visit home.
+  - If two tabs keep an evening within a few milliseconds, one could be lost, as the browser has no lock on its storage.
 
 ### An evening tells what it told at home, and reading it changes nothing
-- **Proved:** an evening has just the walk and the passages that there were at home. Unfolding it changes neither, and opens only those passages. Walking on from it starts with the same ones, folded.
-- **Proved:** if an evening's code opens at all, it has the same decisions, bends and passages. The code has 36 characters and one more for each bend, and must end with a letter that's nowhere else in it.
-- **Tested:** that every code does open, on generated evenings, and that one that's cut short, breaks a rule or is too long doesn't.
-- **Tested:** that the page shows the same words as at home, and that reading saves nothing, even if a choice is pressed. An evening holds no prose, so a later version that edits the story edits it too.
+- **Proved:** an evening has just the decisions, bends and passages that there were at home. Unfolding it changes none of them, and opens no other passage. Walking on from it starts with the same ones, folded.
+- **Proved:** the code in a link can't open as a different evening, so long as it arrives unchanged. It has 36 characters and one more for each bend, and one that's cut short can't pass for a whole one.
+- **Tested:** that every code does open, on generated evenings, and that one that breaks a rule or is too long doesn't.
+- **Tested:** that the page shows the same words as at home, and that reading saves nothing, even if a choice is pressed.
+- **Neither:** a link whose letters were changed on the way can open as another evening. An evening holds no prose, so a later version that edits the story edits it too.
 
 ### The page
-- **Tested:** under random clicks the page shows the words that the rules tell, each choice's button does what its label says, and all that a change of mind rewrites is marked, apart from that decision's own outcome. The other controls, the picture, saving, two tabs at once and the layout in windows of 37 shapes are only tested too.
-- **Checked at run time:** a saved walk is set aside if it couldn't keep the rules, as when it has a bend for something never noticed, has noticed something never shown, has shown a bend that isn't there, or has left an unresolved matter behind. A kept or sent evening is checked by the same rules.
+- **Tested:** under random clicks the page shows the words that the rules tell, each choice's button does what its label says, and all that a change of mind rewrites is marked, apart from that decision's own outcome. So are the other controls, the picture, two tabs at once and the layout in windows of 37 shapes.
+- **Checked at run time:** a saved walk is refused if it couldn't keep the rules, as when it has a bend for something never noticed, has noticed something never shown, has shown a bend that isn't there, or has left an unresolved matter behind. A kept or sent evening is checked by the same rules.
 
 ## Where the brief was silent
 - The walker starts out avoiding the message, as the first sentence admits, so the very first attempt to skip ahead grows the lane.
