@@ -27,3 +27,24 @@ I read the code and the prose, and ran the built site in Chromium. Apart from th
 - Links that were cut short, misspelled, given a query or had 200 and 201 bends. Unfolding 200 bends took about a tenth of a second.
 - Storage that was full and then freed, with two tabs, a list that was cut short, and Back to a page that another tab had overtaken.
 - Double clicks, a held Enter key, a whole walk by the Enter key, Back while a question is open, two small phones and dark mode. A double click or double tap on a refused link's "Start a walk" doesn't bend the lane, as the last closing note feared. Two taps 0.6 seconds apart do.
+
+## 2027-01-09, a second look, at 0dbb57d
+No new bug. The code hasn't changed, so the bug and the questions above still stand. Walks A and B are as above.
+
+### For the owner to decide
+Each was seen, and none breaks a rule in SPEC.md or README.md. The first matters most.
+1. **Should a walk count as home once its words say so?** Open "walked home", "went a bend out of my way" and "bent left and brought me back to the stile", and choose "Just listen". The sentence now ends "came home humming", above an open passage about standing in the kitchen. The walker is still at the bend, though, and the bar offers "Go home". "Start over" says "If this walk got home, it is kept", without saying that this one didn't, and keeps nothing.
+2. **Should a choice bring its outcome into sight on a small phone?** At 320 by 568, 375 by 553 or 667 by 375, tap "Face Nell’s message" and "Call her, without listening". All of the call is below the bar, with "Go home" in sight, so a reader could miss it. At 390 by 664 it shows.
+3. **Should a phone reach the village's landmarks from home?** Take B and fold it, at 390 by 664 or 320 by 568. Only the house and the two bends are in the picture's strip, so the green gate can't be tapped. On a phone held sideways, every landmark can.
+4. **Should changes be marked in high-contrast mode?** With forced colors, take A's first two steps. The bar says "What changed is marked in gold", and nothing is marked.
+5. **Should the ending's buttons clear the bar when they have the focus?** With six evenings kept, take B, fold it, and Tab to "Copy the sentence". At 390 by 664, 320 by 568 and 667 by 375, over four fifths of it is under the bar. The README only promises that the picture won't cover it.
+
+### What I tried
+I ran the released site in Chromium, where the first review hadn't looked. Apart from the above, all of this went right.
+- Upgrades from real builds of the two earlier versions (2c9f730 and 94b30cb), at home and away, and with an old tab left open. Nothing was lost, and an old evening and its link unfolded to the same words.
+- Killing the browser a second after forgetting an evening, and after keeping one on the first visit since an upgrade. Reloading in the same instant as keeping one, 15 times.
+- 1,000 bends, made by 250 presses of "Hurry home". The last took under 0.3 seconds, and that evening was kept, reloaded, unfolded and forgotten. A list of 300 evenings opened and closed in under 0.2 seconds.
+- Several hundred real clicks and taps with the animations on, in four windows, checking that each one hit its control and what it brought into sight. Tabbing both ways through a walk, an ending and an evening. Short windows and large type.
+- A question that another tab, Back or the folding overtakes. It's withdrawn, and nothing is replaced.
+- Copying a link over plain HTTP, opening the page at /index.html or with a query, and links with broken escapes or accented letters.
+- Reading the prose for a summary that contradicts its details in words that no fact covers. I found none.
