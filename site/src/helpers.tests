@@ -66,10 +66,12 @@ pub fn fold_up(tab: BrowserTab) {
 pub const short_tally = "1 of 4 decisions, 3 passages"
 pub const long_tally = "2 of 4 decisions, 8 passages"
 
-// Each sentence under "Evenings", followed by its tally if it has one.
+pub const long_way_link = "/#sent=v1002000000110110000000000000110000NMh"
+
+// Each sentence under "Evenings", followed by its tally and its mark if it has them.
 pub fn listed(tab: BrowserTab) -> List<Text> {
   tab.click("Evenings")
-  texts = tab.texts(css("dialog .sentence, dialog small"))
+  texts = tab.texts(css("dialog li > *"))
   tab.click("Close")
   texts
 }

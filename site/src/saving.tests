@@ -1,8 +1,10 @@
 import test_tabs { BrowserTab, css, open_blank_tab, open_tab }
 import ./helpers {
-  click_all, fold_up, go_the_long_way, go_the_short_way, listed, long_tally, long_way, open_evening,
-  short_tally, short_way, start_over, status_line,
+  click_all, fold_up, go_the_long_way, go_the_short_way, listed, long_tally, long_way,
+  long_way_link, open_evening, open_tab_after, short_tally, short_way, start_over, status_line,
+  story,
 }
+import ./samples { evening_with_bends }
 
 with test_tabs
 
@@ -33,7 +35,7 @@ fn open_tab_on(saved: Str) -> BrowserTab {
 fn listed_at_ending(tab: BrowserTab) -> List<Text> {
   click_all(tab, ["Hurry home", "Delete it, and write to her", "Go home"])
   fold_up(tab)
-  tab.texts(css(".ending .sentence, .ending small"))
+  tab.texts(css(".ending li > *"))
 }
 
 test "an earlier version's walk carries on, and its sentences stay in order" {
@@ -204,4 +206,75 @@ test "a walk that's spoiled at home is kept with the last passage that was read 
   saved = tab.stored(:local, "the-long-way-home") else panic("nothing was saved")
   tab.store(:local, "the-long-way-home", saved.replace(`"opened":[{`, `"opened":[0,{`))
   expect losses(tab) == [walk_lost] and listed(tab) == [short_way, "1 of 4 decisions, 4 passages"]
+}
+
+const not_saved = "This one isn’t saved on this device. Copy a link to keep it."
+
+fn dismiss_any_warning(tab: BrowserTab) {
+  if tab.is_visible("Dismiss") { tab.click("Dismiss") }
+}
+
+test "an evening that couldn't be saved opens, but only one that was saved is called kept" {
+  tab = open_tab("/")
+  go_the_short_way(tab)
+  start_over(tab)
+  tab.set_storage_full(true)
+  go_the_long_way(tab)
+  fold_up(tab)
+  tab.click("Dismiss")
+  tab.click("Walk it again")
+  dismiss_any_warning(tab)
+  open_evening(tab, long_way)
+  expect status_line(tab) == not_saved and not tab.screen().contains("you kept")
+  expect tab.is_visible("Keep this evening")
+  expect listed(tab) == [long_way, long_tally, "Not saved", short_way, short_tally]
+  tab.click("Copy a link")
+  expect tab.copied()?.ends_with(long_way_link) == true
+
+  open_evening(tab, short_way)
+  expect status_line(tab) == "This one is kept." and tab.is_visible("An evening you kept")
+  tab.click("Start a walk")
+  expect listed_at_ending(tab) == [long_way, long_tally, "Not saved", short_way, short_tally]
+  tab.reload()
+  expect listed(tab) == [short_way, short_tally]
+}
+
+test "a link's evening isn't called kept until there's room to keep it" {
+  tab = open_tab("/")
+  tab.set_storage_full(true)
+  tab.visit(long_way_link)
+  tab.click("Keep this evening")
+  expect status_line(tab) == not_saved
+  tab.click("Dismiss")
+  expect status_line(tab) == not_saved and listed(tab) == [long_way, long_tally, "Not saved"]
+
+  tab.set_storage_full(false)
+  tab.click("Keep this evening")
+  expect status_line(tab) == "This one is kept." and listed(tab) == [long_way, long_tally]
+  tab.reload()
+  expect listed(tab) == [long_way, long_tally]
+}
+
+test "an unsaved evening can be kept after another tab has made room" {
+  (tab, other) = (open_tab("/"), open_tab("/"))
+  go_the_short_way(tab)
+  start_over(tab)
+  tab.set_storage_full(true)
+  tab.visit(long_way_link)
+  tab.click("Keep this evening")
+  tab.set_storage_full(false)
+  open_evening(other, short_way)
+  click_all(other, ["Forget this evening", "Forget it"])
+  expect listed(tab) == [long_way, long_tally, "Not saved"]
+  tab.click("Keep this evening")
+  expect status_line(tab) == "This one is kept." and listed(other) == [long_way, long_tally]
+}
+
+test "a link isn't suggested for an unsaved evening that's too long to send" {
+  set_time_limit(2m)
+  tab = open_tab_after(reading => reading = evening_with_bends(201).reading)
+  sentence = story(tab)
+  tab.set_storage_full(true)
+  click_all(tab, ["Walk it again", "Evenings", sentence])
+  expect status_line(tab) == "This one isn’t saved on this device." and story(tab) == sentence
 }

@@ -1,8 +1,8 @@
 import test_tabs { BrowserTab, css, open_tab }
 import ./helpers {
   all_saved, click_all, expect_to_read_the_long_way, fold_up, go_the_long_way, go_the_short_way,
-  listed, long_tally, long_way, open_phrases, open_tab_after, short_tally, short_way, start_over,
-  status_line, story,
+  listed, long_tally, long_way, long_way_link, open_phrases, open_tab_after, short_tally, short_way,
+  start_over, status_line, story,
 }
 import ./samples { evening_with_bends }
 
@@ -26,7 +26,6 @@ fn open_visitor() -> BrowserTab {
   visitor
 }
 
-const long_way_link = "/#sent=v1002000000110110000000000000110000NMh"
 const refusal = "This link doesn’t hold an evening."
 
 test "a link opens its evening in another browser, whose list it only joins by being kept" {
