@@ -1,0 +1,92 @@
+import random
+import test_tabs { BrowserTab, css, open_tab }
+import ./helpers {
+  all_saved, click_all, long_way, long_way_link, open_evening, start_over, status_line,
+}
+import ./matters { Matter }
+
+with test_tabs
+
+fn sentences(tab: BrowserTab) -> List<Text> {
+  if not tab.is_visible("Evenings") { return [] }
+  tab.click("Evenings")
+  found = tab.texts(css("dialog .sentence"))
+  tab.click("Close")
+  found
+}
+
+// What a reload would list, found in another browser so as to disturb nothing.
+fn listed_after_reload(tab: BrowserTab, witness: BrowserTab) -> List<Text> {
+  (walk, shelf) = all_saved(tab)
+  witness.store(:local, "the-long-way-home", walk, is_heard: false)
+  witness.store(:unsent, "the-long-way-home-evenings", shelf, is_heard: false)
+  witness.reload()
+  sentences(witness)
+}
+
+fn leave(tab: BrowserTab) { tab.click(css(".way-back button")) }
+
+fn expect_the_truth(tab: BrowserTab, lasting: [Text]) {
+  shown = sentences(tab)
+  expect lasting.filter(sentence => not shown.has(sentence)) == []
+  for sentence in shown {
+    is_kept = lasting.has(sentence)
+    open_evening(tab, sentence)
+    expect status_line(tab).contains("This one is kept.") == is_kept
+    expect status_line(tab).contains("This one isn’t saved on this device.") == not is_kept
+    expect tab.has_text(css("main"), "kept") == is_kept
+    expect tab.is_visible("Keep this evening") == not is_kept
+    tab.click("Evenings")
+    expect tab.has_text(css("dialog li", showing: sentence), "Not saved") == not is_kept
+    tab.click("Close")
+    leave(tab)
+  }
+}
+
+test "whatever two tabs do as storage fills and empties, what's called kept is what lasts" {
+  set_time_limit(3m)
+  var dice = random.new(each(0..4)), is_full = false
+  (tabs, witness) = ([open_tab("/"), open_tab("/")], open_tab("/", browser: "witness"))
+  for _ in 0..16 {
+    tab = tabs[dice.below(2)]
+    before = sentences(tab)
+    var added: Text? = none
+    match dice.below(10) {
+      0..=2 => {
+        is_full = not is_full
+        for each_tab in tabs { each_tab.set_storage_full(is_full) }
+      }
+      3 => tab.reload()
+      4 => {
+        tab.visit(long_way_link)
+        tab.click("Keep this evening")
+        added = long_way
+        leave(tab)
+      }
+      5..=7 if not before.is_empty() => {
+        sentence = before[dice.below(before.size)]
+        open_evening(tab, sentence)
+        if tab.is_visible("Keep this evening") and dice.below(3) > 0 {
+          tab.click("Keep this evening")
+          added = sentence
+          leave(tab)
+        } else {
+          click_all(tab, ["Forget this evening", "Forget it"])
+        }
+      }
+      else => {
+        click_all(tab, ["Face Nell’s message", Matter.message.choices()[dice.below(3)].label])
+        tab.click("Go home")
+        added = tab.texts(css(".synopsis"))[0]
+        start_over(tab)
+      }
+    }
+
+    lasting = listed_after_reload(tab, witness)
+    if added is some(sentence) {
+      expect sentences(tab)[0] == sentence and (is_full or lasting.has(sentence))
+    }
+
+    for each_tab in tabs { expect_the_truth(each_tab, lasting) }
+  }
+}
