@@ -24,7 +24,8 @@ It's written in Stet, whose pages are experimental, and it has only been tried i
 - **Reading one** changes nothing. It opens folded, beside its own lane, and only the phrases that were opened on that walk unfold, to the words that they had at home. **Walk on from here** ends the walk in progress as **Start over** does, and puts a copy of the evening in its place.
 - **Copy a link** gives an address that holds the evening itself, if it has at most 200 bends. A visitor adds it to their list by **Keep this evening**. A link is refused if its evening is cut short, isn't at home, has more bends than that, or breaks a rule that a saved walk must keep.
 - **Back to my walk** leaves an evening or a refused link. While nothing has ever been opened on the walk in progress, it says **Start a walk**, and there's no remark that the walk is as it was left.
-- **No evening is lost** except by **Forget this evening**, which asks first. They outlast a saved walk that can't be read, and one that can't be read costs only itself. The reader is told of either loss.
+- **An evening is only called kept once it's saved** in the list. While storage is full or blocked it still opens, but every list marks it "Not saved". Its bar says so too, and suggests a link if it can be sent. **Keep this evening** saves it once there's room, and so does the walk's next step.
+- **No saved evening is lost** except by **Forget this evening**, which asks first. They outlast a saved walk that can't be read, and one that can't be read costs only itself. The reader is told of either loss.
 
 On a phone, every avoided matter can be read without scrolling sideways, and the picture doesn't cover a button that has the focus.
 
@@ -73,8 +74,9 @@ When a walk ends, its evening is set aside, and waits there until the list has b
 - **Proved:** leaving home doesn't change the evening that the walker had there. Only a step that ends at home replaces it. Starting over, or walking on from another evening, sets it aside, and it stays there until the page releases it.
 - **Proved:** keeping an evening puts it first, once, and leaves the others in order. Forgetting takes off just that one, and the page never forgets one unless the reader has said yes to a question.
 - **Tested:** that each evening that's set aside reaches the list, and that the page never empties or replaces the list. That includes full storage, a tab that's out of date, a spoiled walk, a spoiled evening and the last version's save.
+- **Tested,** on random steps in two tabs as storage fills and empties: an evening is called kept just if a reload would list it.
 - **Neither:** an evening can still be lost in these ways, which REVIEWS.md describes.
-  - If storage is full or blocked, an evening may last only until the tab is reloaded or closed. The page calls it kept all the same. It does warn that it couldn't save, but not again once that's dismissed.
+  - One that's marked "Not saved" may last only until the tab is reloaded or closed.
   - If the browser crashes, the walk in progress can lose up to a minute, even if it had got home.
   - If the saved walk is spoiled, its evening may go with it, or be kept as it stood on an earlier visit home.
   - If two tabs keep an evening within a few milliseconds, one could be lost, as the browser has no lock on its storage.
@@ -96,6 +98,8 @@ When a walk ends, its evening is set aside, and waits there until the list has b
 - Reopening a phrase is only remembering. It doesn't move the walker, so it can't add a bend.
 - Walking on from a sent evening doesn't keep it, but the copy is kept when it ends, as any walk is. Its inner passages are open, as if it had been read through and folded.
 - A link offers **Keep this evening** even if it's kept already, which moves it to the top. Forgetting an evening doesn't stop its links from opening.
+- An evening that only had room to be saved with the walk outlasts a reload, but is marked "Not saved" until it's saved in the list. An earlier version's sentence is never marked.
+- If the browser refuses to save that an evening is forgotten, it stays in the list.
 - An earlier version's sentence stays beside a new evening with the same words. It doesn't open, so it can't be forgotten.
 - If a spoiled walk had been home, and that evening can still be read, it's kept. An evening that can't be read stays in storage, and the reader is told until they dismiss the notice.
 - Folding takes a moment, and any step in that time calls it off, even one in another tab.

@@ -38,9 +38,13 @@ body {
   background: var(--paper);
 }
 
-/* A toast mustn't cover the way back. */
+/* A toast mustn't cover the way back, or the longer bar of an evening that isn't saved. */
 .visiting .toasts {
   --toasts-inset: auto 1rem 7rem auto;
+}
+
+.visiting:has(.controls .unsaved) .toasts {
+  --toasts-inset: auto 1rem 9.5rem auto;
 }
 
 .picture {

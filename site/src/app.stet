@@ -21,7 +21,7 @@ view Page() {
     <main>
       <header>
         <h1>"The Long Way Home"</h1>
-        if not saving.kept.is_empty() { <Evenings/> }
+        if not saving.listed.is_empty() { <Evenings/> }
         if not visit.is_on and not session.reading.seen.is_empty() and not session.is_ended {
           <button class="ghost small" on.click={confirm_start_over()}>"Start over"</button>
         }

@@ -13,7 +13,8 @@
   font-style: italic;
 }
 
-[role="status"].bent {
+[role="status"].bent,
+.unsaved {
   color: var(--rust);
 }
 

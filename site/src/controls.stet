@@ -1,5 +1,6 @@
 // The bar beneath the story, which says where things stand and moves the walker on.
 import icons { Icon }
+import ./link
 import ./matters { Matter }
 import ./saving
 import ./session
@@ -52,7 +53,13 @@ pub view VisitControls() {
   <footer class="controls">
     <div class="moves way-back">
       <p role="status">
-        if visit.is_from_list { "This one is kept. " }
+        if visit.is_called_kept { "This one is kept. " }
+        if visit.is_unsaved and visit.evening is some(evening) {
+          <span class="unsaved">
+            "This one isn’t saved on this device. "
+            if link.can_send(evening) { "Copy a link to keep it. " }
+          </span>
+        }
         if @has_walk { "Your walk is as you left it." }
       </p>
       <button on.click={visit.leave()}>

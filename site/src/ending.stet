@@ -20,7 +20,7 @@ pub view Beginning() {
 
 pub view Ending() {
   tonight = Evening.of(session.reading) else return
-  others = saving.kept.filter(entry => not entry.holds(tonight))
+  others = saving.listed.filter(entry => not entry.holds(tonight))
 
   <section class="ending">
     <p class="tally">{tonight.tally()}</p>

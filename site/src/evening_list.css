@@ -23,6 +23,12 @@ small {
   font-style: italic;
 }
 
+small.unsaved {
+  color: var(--rust);
+  font-style: normal;
+  font-weight: 600;
+}
+
 button.sentence {
   color: var(--ink);
   font: inherit;

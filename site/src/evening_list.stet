@@ -1,4 +1,4 @@
-// The list of kept evenings.
+// The list of evenings.
 import widgets/dialog
 import ./evening { Evening }
 import ./saving
@@ -10,13 +10,13 @@ pub view Evenings() {
 
   <button class="ghost small" on.click={@is_open = true}>"Evenings"</button>
   if @is_open {
-    <dialog.Dialog aria-label="Kept evenings" on.close={@is_open = false}>
+    <dialog.Dialog aria-label="Your evenings" on.close={@is_open = false}>
       <header>
         <h2>"Your evenings"</h2>
         <button class="ghost small" on.click={@is_open = false}>"Close"</button>
       </header>
       <EveningList
-        entries={saving.kept}
+        entries={saving.listed}
         on.open={
           @is_open = false
           visit.open(value)
@@ -34,6 +34,7 @@ pub view EveningList(entries: [Entry], on.open: Evening) {
           :evening(evening) => {
             <button class="plain sentence" on.click={on.open(evening)}>{evening.sentence()}</button>
             <small>{evening.tally()}</small>
+            if saving.unsaved.has(entry) { <small class="unsaved">"Not saved"</small> }
           }
           :sentence(sentence) => <span class="sentence">{sentence}</span>
         }

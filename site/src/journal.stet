@@ -8,7 +8,7 @@ pub type Journal {
   pub readonly reading: Reading = Reading(),
   // A landmark, or something newly noticed, can take the walker away from home, with this evening.
   last_at_home: Evening? = none,
-  // A walk that has ended waits here until the shelf has been saved with it. The oldest is first.
+  // An evening waits here until the shelf has been saved with it. The oldest is first.
   finished: List<Entry> = [],
   // An earlier version saved only sentences: those it kept, newest first, and this walk's own.
   sentences: List<Text> = [],
@@ -55,6 +55,13 @@ fn legible_items<T: Json + Owned>(saved: Map<Text, json.RawJson>, name: Str) -> 
 // What's still to go on the shelf, oldest first.
 pub fn Journal.unshelved(self) -> List<Entry> {
   @sentences.reversed().map(sentence => Entry.sentence(sentence)) + @finished
+}
+
+pub fn Journal.set_aside(edit self, entry: Entry) {
+  claim identical(@reading, old @reading) and @homecoming() == (old self).homecoming()
+  claim @unshelved().last() == entry
+
+  if @finished.last() != entry { @finished.push(entry) }
 }
 
 pub fn Journal.hand_over(edit self, shelved: [Entry]) {

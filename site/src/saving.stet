@@ -4,20 +4,20 @@ import storage
 import ./evening { Evening }
 import ./journal { Journal, Loss, rescue }
 import ./session
-import ./shelf { Shelf, read_shelf, write_shelf }
+import ./shelf { Entry, Shelf, read_shelf, write_shelf }
 
 const walk_key = "the-long-way-home"
+const shelf_key = "the-long-way-home-evenings"
 
 live saved_walk = storage.slot(walk_key, Journal(), on.outside_change: session.interrupt())
 
-// This area outlasts a browser that's killed.
-live saved_shelf = storage.slot(
-  "the-long-way-home-evenings",
-  Shelf(),
-  from_text: read_shelf,
-  to_text: write_shelf,
-  area: :unsent,
-)
+// Once a slot fails to save, it shows what isn't in storage, and stops hearing other tabs. So the
+// shelf is read through a slot that never saves. Its area outlasts a browser that's killed.
+live saved_shelf =
+  storage.slot(shelf_key, Shelf(), from_text: read_shelf, to_text: write_shelf, area: :unsent)
+
+live shelf_writer =
+  storage.slot(shelf_key, Shelf(), from_text: read_shelf, to_text: write_shelf, area: :unsent)
 
 // The shelf's unreadable lines that the reader has been told of.
 data Dismissed is Json { lines: List<Text> = [] }
@@ -25,7 +25,15 @@ data Dismissed is Json { lines: List<Text> = [] }
 live dismissed = storage.slot("the-long-way-home-dismissed", Dismissed {})
 
 pub live in_progress = @saved_walk.value.reading
-pub live kept = @saved_shelf.value.entries
+
+live waiting = @saved_walk.value.unshelved()
+
+// The reader's list has the evenings that are waiting for room, as well as those that are saved.
+pub live listed = @saved_shelf.value.with_kept(@waiting).entries
+
+// An earlier version's sentence isn't among these, since that version saved it.
+pub live unsaved =
+  @waiting.filter(entry => entry is :evening(_) and not @saved_shelf.value.entries.has(entry))
 
 pub live lost_evenings =
   @saved_shelf.value.unreadable.count(line => not @dismissed.value.lines.has(line))
@@ -78,23 +86,38 @@ pub fn change_walk(change: pure fn(edit Journal)) -> Bool {
 
 // The journal only lets go of an evening once the shelf is saved, so full storage can't lose one.
 fn shelve() {
-  waiting = @saved_walk.value.unshelved()
-  if waiting.is_empty() { return }
-  @saved_shelf.change(shelf => {
-    for entry in waiting { shelf.keep(entry) }
-  })
-
-  if not @saved_shelf.has_failed { @saved_walk.change(journal => journal.hand_over(waiting)) }
+  entries = copy @waiting
+  if not entries.is_empty() and change_shelf(shelf => shelf = shelf.with_kept(entries)) {
+    @saved_walk.change(journal => journal.hand_over(entries))
+  }
 }
 
+// Changes the shelf that's in storage now, and returns false if that couldn't be saved.
+fn change_shelf(change: pure fn(edit Shelf)) -> Bool {
+  @saved_shelf.read_again()
+  var shelf = copy @saved_shelf.value
+  change(edit shelf)
+  @shelf_writer.set(shelf)
+  @saved_shelf.read_again()
+  not @shelf_writer.has_failed
+}
+
+// It's saved by itself, since there may be room for this one and not for all that are waiting.
 pub fn keep(evening: Evening) {
-  @saved_shelf.change(shelf => shelf.keep(:evening(copy evening)))
+  catch_up()
+  shelve()
+  entry = Entry.evening(copy evening)
+  if not change_shelf(shelf => shelf.keep(entry)) {
+    @saved_walk.change(journal => journal.set_aside(entry))
+  } else if @waiting.has(entry) {
+    @saved_walk.change(journal => journal.hand_over([entry]))
+  }
 }
 
 // If storage is full, it may be waiting in the journal too, and would come back from there.
 pub fn forget(evening: Evening) {
   catch_up()
   @saved_walk.change(journal => journal.hand_over([:evening(copy evening)]))
-  @saved_shelf.change(shelf => shelf.forget(evening))
+  _ = change_shelf(shelf => shelf.forget(evening))
   shelve()
 }

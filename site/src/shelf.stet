@@ -31,6 +31,19 @@ pub fn Shelf.keep(edit self, entry: Entry) {
   @entries = [entry] + @entries.filter(other => other != entry)
 }
 
+// The shelf as it would be with each of these kept in turn.
+pub fn Shelf.with_kept(self, entries: [Entry]) -> Shelf {
+  claim every entry: Entry {
+    result.entries.has(entry) == (@entries.has(entry) or entries.has(entry))
+  }
+
+  claim result.unreadable == @unreadable
+
+  var shelf = copy self
+  for entry in entries { shelf.keep(entry) }
+  shelf
+}
+
 pub fn Shelf.forget(edit self, evening: Evening) {
   claim every entry in @entries { entry != :evening(evening) }
   claim every entry in old @entries { entry == :evening(evening) or @entries.has(entry) }

@@ -5,17 +5,23 @@ import ./link
 import ./outline { Passage }
 import ./reading { Reading }
 import ./saving
+import ./shelf { Entry }
 
 live address = link.parse(router.fragment())
 
 // This is true even if the link holds no evening.
 pub live is_on = @address is not none
 
-pub live is_kept =
-  @address?.evening is some(evening) and saving.kept.any(entry => entry.holds(evening))
+pub live is_listed = is_among(saving.listed)
+pub live is_unsaved = is_among(saving.unsaved)
+
+fn is_among(entries: [Entry]) -> Bool {
+  @address?.evening is some(evening) and entries.any(entry => entry.holds(evening))
+}
 
 // An evening that's opened from the list isn't sent anywhere, so it can be of any length.
-pub live is_from_list = @is_kept and @address?.source == :kept
+pub live is_from_list = @is_listed and @address?.source == :kept
+pub live is_called_kept = @is_from_list and not @is_unsaved
 
 pub live evening: Evening? = match @address?.evening {
   some(evening) if @is_from_list or link.can_send(evening) => evening
@@ -38,7 +44,7 @@ pub fn open(evening: Evening) {
   if @is_on { router.replace(address_of(evening)) } else { router.push(address_of(evening)) }
 }
 
-pub fn mark_as_kept(evening: Evening) { router.replace(address_of(evening)) }
+pub fn mark_as_listed(evening: Evening) { router.replace(address_of(evening)) }
 
 fn address_of(evening: Evening) -> Href { "#kept={link.encode(evening)}" }
 

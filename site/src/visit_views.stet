@@ -12,20 +12,26 @@ pub view Visit() {
   if visit.evening is some(evening) {
     <hgroup>
       <h2>
-        if visit.is_from_list { "An evening you kept" } else { "An evening sent to you" }
+        if visit.is_called_kept {
+          "An evening you kept"
+        } else if visit.is_from_list {
+          "An unsaved evening"
+        } else {
+          "An evening sent to you"
+        }
       </h2>
       <p class="tally">{evening.tally()}</p>
     </hgroup>
     <Story/>
     <div class="row actions">
-      if not visit.is_from_list {
+      if not visit.is_called_kept {
         <button on.click={keep(evening)}><Icon name={icons.bookmark}/>"Keep this evening"</button>
       }
       <CopyLink evening={evening}/>
       <button on.click={confirm_walk_on(evening)}>
         <Icon name={icons.signpost}/>"Walk on from here"
       </button>
-      if visit.is_kept {
+      if visit.is_listed {
         <button on.click={confirm_forget(evening)}>
           <Icon name={icons.eraser}/>"Forget this evening"
         </button>
@@ -38,7 +44,7 @@ pub view Visit() {
 
 fn keep(evening: Evening) {
   saving.keep(evening)
-  visit.mark_as_kept(evening)
+  visit.mark_as_listed(evening)
 }
 
 action confirm_walk_on(evening: Evening) {
