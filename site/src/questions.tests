@@ -1,8 +1,15 @@
+import json
+import random
 import test_tabs { BrowserTab, css, open_tab }
 import ./helpers {
   all_saved, click_all, go_the_short_way, lane, listed, long_way_link, open_evening, short_tally,
   short_way, start_over, story,
 }
+import ./evening { Evening }
+import ./journal { Journal }
+import ./matters { Matter }
+import ./outline { Topic }
+import ./samples { Move, make_move }
 
 with test_tabs
 
@@ -73,4 +80,60 @@ test "a yes ends nothing in a tab that hasn't heard that the walk has been home 
   expect story(stale) == story(newer) and not stale.is_visible("Evenings")
   stale.click("Start over")
   expect question(stale) == home_before
+}
+
+// A walk that has begun, and its evening when it was last at home.
+fn draw_walk(seed: Int) -> (Journal, Evening?) {
+  var dice = random.new(seed), journal = Journal()
+  var last_at_home: Evening? = none
+  for _ in 0..=dice.below(6) {
+    move: Move = match dice.below(6) {
+      0 => :go_home(0)
+      1 => :hurry
+      2 => :find(Matter.all[dice.below(4)])
+      3 => :open(Topic.all[1 + dice.below(Topic.all.size - 1)])
+      else => :choose(Matter.message.choices()[dice.below(3)])
+    }
+
+    journal.take_step(reading => make_move(edit reading, move))
+    if Evening.of(journal.reading) is some(evening) { last_at_home = evening }
+  }
+
+  (journal, last_at_home)
+}
+
+test "whatever either question says will become of a walk is what becomes of it" {
+  set_time_limit(3m)
+  (address, asker, accept) =
+    each(("/", "Start over", "Go back"), (long_way_link, "Walk on from here", "Replace my walk"))
+
+  tab = open_tab(address)
+  var said = Set<Text>()
+  for seed in 0..40 {
+    (journal, last_at_home) = draw_walk(seed)
+    if journal.reading.seen.is_empty() { continue }
+    tab.store(:local, "the-long-way-home", json.encode(journal))
+    tab.store(:unsent, "the-long-way-home-evenings", none)
+    tab.visit(address)
+    tab.click(asker)
+    words = question(tab)
+    said.add(words)
+    tab.click(accept)
+    kept = if tab.is_visible("Evenings") { listed(tab) } else { [] }
+    if words == never_home or words == go_home_first {
+      expect kept == [] and last_at_home is none
+    } else {
+      expect words == (if journal.reading.walk.is_home() { at_home } else { home_before })
+      expect last_at_home is some(evening) and kept == [evening.sentence(), evening.tally()]
+      continue
+    }
+
+    // The advice is given just when one press would follow it.
+    tab.store(:local, "the-long-way-home", json.encode(journal))
+    click_all(tab, ["Go to the house", "Start over"])
+    expect (question(tab) == at_home) == (words == go_home_first)
+    tab.click("Keep walking")
+  }
+
+  expect said.size == 4
 }
