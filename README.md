@@ -21,6 +21,7 @@ It's written in Stet, whose pages are experimental, and it has only been tried i
 ## Evenings
 - **An evening** is a walk as it last stood at home: its decisions, its bends in order, and which passages had ever been opened. It's kept when that walk ends, even if the walker has since gone back down the lane. Two are the same only if all three match, and a repeat moves to the top.
 - **Evenings** lists them newest first, each with its sentence and a tally of its decisions and passages. The ending shows its own tally, and lists the others. A sentence that an earlier version kept stays in the list, and doesn't open.
+- **Before a walk ends,** the questions of **Start over** and **Walk on from here** say whether it will go into the list as it is, as it last stood at home, or not at all. If it has never been home and nothing is being avoided, they advise going home first.
 - **Reading one** changes nothing. It opens folded, beside its own lane, and only the phrases that were opened on that walk unfold, to the words that they had at home. **Walk on from here** ends the walk in progress as **Start over** does, and puts a copy of the evening in its place.
 - **Copy a link** gives an address that holds the evening itself, if it has at most 200 bends. A visitor adds it to their list by **Keep this evening**. A link is refused if its evening is cut short, isn't at home, has more bends than that, or breaks a rule that a saved walk must keep.
 - **Back to my walk** leaves an evening or a refused link. While nothing has ever been opened on the walk in progress, it says **Start a walk**, and there's no remark that the walk is as it was left.
@@ -81,6 +82,10 @@ When a walk ends, its evening is set aside, and waits there until the list has b
   - If the saved walk is spoiled, its evening may go with it, or be kept as it stood on an earlier visit home.
   - If two tabs keep an evening within a few milliseconds, one could be lost, as the browser has no lock on its storage.
 
+### What a question says will become of the walk is what becomes of it
+- **Proved:** each walk has one of four fates, and starting over or walking on sets aside just what that fate says: this evening, the one that it last had at home, or nothing. Where the fate advises going home first, doing so keeps the walk.
+- **Tested,** on generated walks: that each question has the words for that fate, and that the list then agrees. So is that a question is withdrawn if another tab's step makes it untrue, and that a yes ends nothing in a tab that missed that step.
+
 ### An evening tells what it told at home, and reading it changes nothing
 - **Proved:** an evening has just the decisions, bends and passages that there were at home. Unfolding it changes none of them, and opens no other passage. Walking on from it starts with the same ones, folded.
 - **Proved:** the code in a link can't open as a different evening, so long as it arrives unchanged. It has 36 characters and one more for each bend, and one that's cut short can't pass for a whole one.
@@ -118,7 +123,7 @@ It's all in site/src.
 | story/ | The prose |
 | rules/ | The proofs about summaries, reopening, and coming home and reading there. Those about bends are in walk and reading |
 | session, visit, saving | The page's state: what's shown, the evening that's being read, and the browser's storage |
-| app, prose, controls, ending, evening_list, visit_views, sending, losses | The views |
+| app, prose, controls, ending, evening_list, visit_views, questions, sending, losses | The views, and the questions that they ask |
 | picture/ | The lane's geometry and the drawings, whose colors are in site/paints.css |
 
 It uses Stet's look, icons, dialog, toasts and tooltips. It leaves extra/tree_view, which draws rows where this needs phrases in running prose, and extra/zoomable, since the whole lane always fits the picture, which pans by itself on a phone.

@@ -7,6 +7,7 @@ import ./evening_list { Evenings }
 import ./losses { Losses }
 import ./picture/scene { Scene }
 import ./prose { Story, Synopsis }
+import ./questions
 import ./saving
 import ./session
 import ./shelf { Shelf }
@@ -23,7 +24,9 @@ view Page() {
         <h1>"The Long Way Home"</h1>
         if not saving.listed.is_empty() { <Evenings/> }
         if not visit.is_on and not session.reading.seen.is_empty() and not session.is_ended {
-          <button class="ghost small" on.click={confirm_start_over()}>"Start over"</button>
+          <button class="ghost small" on.click={questions.confirm_start_over()}>
+            "Start over"
+          </button>
         }
       </header>
       <Losses/>
@@ -46,17 +49,4 @@ view Page() {
     <toasts.ToastList/>
     <dialog.ConfirmDialog/>
   </div>
-}
-
-action confirm_start_over() {
-  skip if running
-
-  if await dialog.confirm(
-    "Go back to the bus stop?",
-    detail: "If this walk got home, it is kept as it last stood there. The rest is forgotten.",
-    accept: "Go back",
-    decline: "Keep walking",
-  ) {
-    session.start_over()
-  }
 }

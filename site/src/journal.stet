@@ -1,6 +1,7 @@
 // What the browser saves of the walk in progress.
 import json { Json }
 import ./evening { Evening }
+import ./matters { Matter }
 import ./reading { Reading }
 import ./shelf { Entry }
 
@@ -80,6 +81,28 @@ fn Journal.homecoming(self) -> Entry? {
   if @last_at_home is some(evening) { :evening(evening) } else { :sentence(try @left_home_with) }
 }
 
+// What would become of the walk if it ended now. One that's short of home has nothing in its way.
+pub type Fate = lost | lost_short_of_home | kept | kept_as_last_at_home
+
+pub fn Journal.fate(self) -> Fate {
+  walk = @reading.walk
+  if walk.is_home() { return :kept }
+  if @homecoming() is not none { return :kept_as_last_at_home }
+  if Matter.all.any(matter => walk.is_avoiding(matter)) { :lost } else { :lost_short_of_home }
+}
+
+spec fn meets_its_fate(before: Journal, after: Journal) -> Bool {
+  match before.fate() {
+    :lost | :lost_short_of_home =>
+      before.homecoming() is none and after.unshelved() == before.unshelved()
+    :kept => Evening.of(before.reading) is some(tonight)
+      and after.unshelved().last() == Entry.evening(tonight)
+    :kept_as_last_at_home => not before.reading.walk.is_home()
+      and before.homecoming() is some(latest)
+      and after.unshelved().last() == latest
+  }
+}
+
 pub fn Journal.take_step(edit self, step: pure fn(edit Reading)) {
   // Only being at home can replace the evening that the walker came home with.
   claim @reading.walk.is_home() or @homecoming() == (old self).homecoming()
@@ -94,6 +117,7 @@ pub fn Journal.take_step(edit self, step: pure fn(edit Reading)) {
 // A walk that got home leaves its evening behind.
 pub fn Journal.start_over(edit self) {
   claim if (old self).homecoming() is some(latest) { @unshelved().last() == latest }
+  claim meets_its_fate(old self, self)
 
   if @homecoming() is some(latest) { @finished.push(latest) }
   @reading = Reading()
@@ -104,6 +128,7 @@ pub fn Journal.start_over(edit self) {
 // The copy is folded as a finished walk is, so what's inside each phrase is ready to be read.
 pub fn Journal.walk_on_from(edit self, evening: Evening) {
   claim if (old self).homecoming() is some(latest) { @unshelved().last() == latest }
+  claim meets_its_fate(old self, self)
   claim identical(@reading.walk, evening.reading.walk) and @reading.is_folded()
   claim identical(@reading.seen, evening.reading.seen)
 

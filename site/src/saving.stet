@@ -25,6 +25,7 @@ data Dismissed is Json { lines: List<Text> = [] }
 live dismissed = storage.slot("the-long-way-home-dismissed", Dismissed {})
 
 pub live in_progress = @saved_walk.value.reading
+pub live fate = @saved_walk.value.fate()
 
 live waiting = @saved_walk.value.unshelved()
 
@@ -72,10 +73,10 @@ pub fn dismiss_losses() {
 // A tab that was frozen may show a walk that's since been replaced. The reader never asked to
 // change the newer one, so then the tab only catches up, and this returns false.
 pub fn change_walk(change: pure fn(edit Journal)) -> Bool {
-  shown = copy @in_progress
+  (shown, foretold) = (copy @in_progress, @fate)
   catch_up()
   was_current = @saved_walk.change(journal => {
-    is_current = journal.reading == shown
+    is_current = journal.reading == shown and journal.fate() == foretold
     if is_current { change(edit journal) }
     is_current
   })

@@ -3,6 +3,7 @@ import icons { Icon }
 import widgets/dialog
 import ./evening { Evening }
 import ./prose { Story }
+import ./questions
 import ./saving
 import ./sending { CopyLink }
 import ./session
@@ -28,7 +29,7 @@ pub view Visit() {
         <button on.click={keep(evening)}><Icon name={icons.bookmark}/>"Keep this evening"</button>
       }
       <CopyLink evening={evening}/>
-      <button on.click={confirm_walk_on(evening)}>
+      <button on.click={questions.confirm_walk_on(evening)}>
         <Icon name={icons.signpost}/>"Walk on from here"
       </button>
       if visit.is_listed {
@@ -45,20 +46,6 @@ pub view Visit() {
 fn keep(evening: Evening) {
   saving.keep(evening)
   visit.mark_as_listed(evening)
-}
-
-action confirm_walk_on(evening: Evening) {
-  skip if running
-
-  if saving.in_progress.seen.is_empty()
-      or await dialog.confirm(
-        "Walk on from this evening?",
-        detail: "It will take the place of your walk in progress, which is only kept if it got home.",
-        accept: "Replace my walk",
-        decline: "Keep my walk",
-      ) {
-    session.walk_on_from(evening)
-  }
 }
 
 action confirm_forget(evening: Evening) {

@@ -57,6 +57,16 @@ pub fn what_is_read_at_home_is_kept(before: Journal, passage: Passage, stop: Int
     and before.reading.seen.all(other => kept.reading.seen.has(other))
 }
 
+// Whether going home keeps a walk that the reader is advised to take home first.
+pub fn going_home_first_keeps_it(before: Journal) -> Bool {
+  require before.fate() == :lost_short_of_home
+  claim result
+
+  var after = copy before
+  after.take_step(reading => reading.walk_to(reading.walk.home()))
+  after.fate() == :kept
+}
+
 spec fn says(phrase: Script, fact: Fact) -> Bool {
   any line in phrase.summary { line.facts.has(fact) }
 }
