@@ -33,14 +33,18 @@ pub fn Shelf.keep(edit self, entry: Entry) {
 
 // The shelf as it would be with each of these kept in turn.
 pub fn Shelf.with_kept(self, entries: [Entry]) -> Shelf {
-  claim every entry: Entry {
-    result.entries.has(entry) == (@entries.has(entry) or entries.has(entry))
-  }
-
+  claim every entry in @entries { result.entries.has(entry) }
+  tested claim every entry in entries { result.entries.has(entry) }
+  tested claim every entry in result.entries { @entries.has(entry) or entries.has(entry) }
   claim result.unreadable == @unreadable
 
   var shelf = copy self
-  for entry in entries { shelf.keep(entry) }
+  for entry in entries {
+    invariant every other in @entries { shelf.entries.has(other) }
+
+    shelf.keep(entry)
+  }
+
   shelf
 }
 
