@@ -1,5 +1,7 @@
 import test_tabs { BrowserTab, css, open_tab, wait }
-import ./helpers { click_all, find_the_letter }
+import ./helpers { find_the_letter, open_tab_after }
+import ./matters { Matter }
+import ./outline { crossroads }
 
 with test_tabs
 
@@ -39,4 +41,44 @@ test "on a phone, an outcome is in sight above a bar that shows what's still avo
   tab.click("Hold the ladder for her")
   wait(1s)
   expect is_in_sight(tab, ".outcome", height) and tab.is_visible("Face Nell’s message")
+}
+
+// Every matter is being avoided, on the spot or at a bend.
+fn open_tab_avoiding_all(is_late: Bool) -> BrowserTab {
+  tab = open_tab_after(reading => {
+    for matter in Matter.all.reversed() {
+      for passage in crossroads(matter, reading.walk).path() { reading.open(passage) }
+    }
+
+    if is_late { reading.walk_to(reading.walk.home()) }
+  })
+
+  tab.set_reduced_motion(true)
+  tab
+}
+
+// These have each of the layouts, and the last three are too small for some outcomes.
+const windows = [(1280, 800), (600, 600), (320, 568), (568, 320), (320, 420), (320, 256)]
+
+test "after any choice, its outcome is in sight, or else its first line is at the top" {
+  set_time_limit(3m)
+  (number, is_late) = (each(0..windows.size), each(false, true))
+  (width, height) = windows[number]
+  tab = open_tab_avoiding_all(is_late)
+  tab.resize(width, height)
+  for matter in Matter.all {
+    tab.click("Face {matter.title}")
+    outcome = "[aria-label='What to do about {matter.title}'] + .outcome"
+    for pick, choice in matter.choices() {
+      // The reader may have scrolled either way from the choice that has the focus.
+      tab.focus(choice.label)
+      wait(50ms)
+      tab.scroll_by(css("html"), 0.0, [0.0, 400.0, -400.0][(pick + number) % 3])
+      tab.press("enter")
+      wait(50ms)
+      (box, (top, bottom)) = (tab.bounding_box(css(outcome)), clear_part(tab, height))
+      is_from_the_top = box.y + box.height > bottom and top <= box.y < top + 2.0
+      expect (choice, is_in_sight(tab, outcome, height) or is_from_the_top) == (choice, true)
+    }
+  }
 }
