@@ -28,7 +28,9 @@ It's written in Stet, whose pages are experimental, and it has only been tried i
 - **An evening is only called kept once it's saved** in the list. While storage is full or blocked it still opens, but every list marks it "Not saved". Its bar says so too, and suggests a link if it can be sent. **Keep this evening** saves it once there's room, and so does the walk's next step.
 - **No saved evening is lost** except by **Forget this evening**, which asks first. They outlast a saved walk that can't be read, and one that can't be read costs only itself. The reader is told of either loss.
 
-On a phone, every avoided matter can be read without scrolling sideways, and the picture doesn't cover a button that has the focus.
+## What's in sight
+- **A choice's outcome** is scrolled wholly clear of the bar and the picture, or shown from its first line if it's too tall for that. If that hides a choice that was made by the keyboard, the outcome takes the focus.
+- **On a phone,** every avoided matter can be read without scrolling sideways, and the picture doesn't cover a button that has the focus.
 
 ## The rules, and how they're kept
 
@@ -123,6 +125,7 @@ It's all in site/src.
 | story/ | The prose |
 | rules/ | The proofs about summaries, reopening, and coming home and reading there. Those about bends are in walk and reading |
 | session, visit, saving | The page's state: what's shown, the evening that's being read, and the browser's storage |
+| sight | Scrolling things clear of the picture and the bar |
 | app, prose, controls, ending, evening_list, visit_views, questions, sending, losses | The views, and the questions that they ask |
 | picture/ | The lane's geometry and the drawings, whose colors are in site/paints.css |
 

@@ -11,8 +11,11 @@ import ./questions
 import ./saving
 import ./session
 import ./shelf { Shelf }
+import ./sight { Layout, Measured }
 import ./visit
 import ./visit_views { Visit }
+
+with Layout = Measured {}
 
 // Nothing on the page forgets an evening without asking, including a button that's added later.
 claim before Shelf.forget { dialog.confirm returned true }

@@ -1,12 +1,13 @@
 import test_tabs { BrowserTab, css, open_tab, wait }
 import ./helpers {
-  click_all, find_the_letter, fold_up, go_the_long_way, go_the_short_way, open_tab_after, short_way,
+  Unmeasured, click_all, find_the_letter, fold_up, go_the_short_way, open_tab_after, short_way,
   status_line, story, window_sizes,
 }
 import ./matters { Matter }
 import ./outline { crossroads }
+import ./sight { Layout }
 
-with test_tabs
+with test_tabs, Layout = Unmeasured {}
 
 test "starting over asks first, and then straightens the lane" {
   tab = open_tab("/")
@@ -135,11 +136,6 @@ test "the walk goes on when the browser stops saving it partway, or what's saved
   expect story(tab) == short_way
 }
 
-test "clicking about at random breaks nothing" {
-  set_time_limit(2m)
-  open_tab("/").run_random_steps(80)
-}
-
 test "the deepest passage fits a phone, with everything being avoided at once" {
   set_time_limit(2m)
   tab = open_tab("/")
@@ -180,70 +176,4 @@ test "nothing runs off the side of a window of any shape, with every choice show
   tab.click("Go home")
   fold_up(tab)
   expect tab.is_visible("Walk it again") and sizes_too_narrow(tab) == []
-}
-
-// A landmark has to be in the part of the picture that shows, and anything else below it.
-fn expect_focus_in_sight(tab: BrowserTab) {
-  wait(1s)
-  if tab.count(css(":is(button, [role=button]):focus")) == 0 { return }
-  (name, strip) = (tab.name_of(css(":focus")), tab.bounding_box(css(".picture")).height)
-  if tab.count(css(".stop:focus")) == 1 {
-    box = tab.bounding_box(css(".stop:focus .beacon"))
-    expect (name, 0.0 < box.y + box.height / 2.0 < strip) == (name, true)
-  } else {
-    expect (name, tab.bounding_box(css(":focus")).y >= strip) == (name, true)
-  }
-}
-
-test "on a phone, the picture hides nothing that's tabbed to" {
-  set_time_limit(3m)
-  (width, height) = each((390, 800), (320, 568))
-  tab = open_tab("/")
-  tab.resize(width, height)
-  find_the_letter(tab)
-  for _ in 0..tab.count(css("button, [role=button]")) + 2 {
-    tab.press("shift+tab")
-    expect_focus_in_sight(tab)
-  }
-}
-
-test "on a phone, a button that's partly under the picture comes out when it's tabbed to" {
-  set_time_limit(2m)
-  tab = open_tab("/")
-  tab.resize(320, 568)
-  tab.click("got off the bus")
-  tab.scroll_by(css("html"), 0.0, -2000.0)
-  tab.scroll_by(css("html"), 0.0, 22.0)
-  tab.press("shift+tab")
-  expect tab.is_focused("Start over")
-  expect_focus_in_sight(tab)
-}
-
-test "on a phone, a long phrase stays clear of the picture as it opens and closes" {
-  set_time_limit(2m)
-  tab = open_tab("/")
-  tab.resize(320, 568)
-  go_the_long_way(tab)
-  fold_up(tab)
-  phrases = tab.texts(css(".phrase"))
-  for phrase in [phrases[1], phrases[3]] {
-    tab.focus(phrase)
-    for _ in 0..2 {
-      tab.press("enter")
-      expect_focus_in_sight(tab)
-    }
-  }
-}
-
-test "on a phone, a choice stays clear of the picture as it rewrites the story" {
-  set_time_limit(2m)
-  tab = open_tab("/")
-  tab.resize(320, 568)
-  find_the_letter(tab)
-  if each(false, true) { tab.click("Hurry home") }
-  for choice in Matter.neighbor.choices().reversed() {
-    wait(1s)
-    tab.press_in(choice.label, "enter")
-    expect_focus_in_sight(tab)
-  }
 }

@@ -1,7 +1,8 @@
 import test_tabs { css, open_tab, wait }
-import ./helpers { click_all, find_the_letter, status_line, story }
+import ./helpers { Unmeasured, click_all, find_the_letter, status_line, story }
+import ./sight { Layout }
 
-with test_tabs
+with test_tabs, Layout = Unmeasured {}
 
 test "walking on visits each stop in turn, and warns before hurrying past something" {
   tab = open_tab("/")

@@ -1,10 +1,11 @@
 import test_tabs { css, open_tab, wait }
 import ./helpers {
-  click_all, find_the_letter, fold_up, go_the_long_way, go_the_short_way, lane, listed, long_way,
-  short_tally, short_way, start_over, status_line, story,
+  Unmeasured, click_all, find_the_letter, fold_up, go_the_long_way, go_the_short_way, lane, listed,
+  long_way, short_tally, short_way, start_over, status_line, story,
 }
+import ./sight { Layout }
 
-with test_tabs
+with test_tabs, Layout = Unmeasured {}
 
 test "at home the story folds back to one changed sentence, which can be copied and reopened" {
   tab = open_tab("/")

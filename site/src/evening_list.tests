@@ -1,11 +1,12 @@
 import random
 import test_tabs { BrowserTab, css, open_tab }
 import ./helpers {
-  all_saved, click_all, long_way, long_way_link, open_evening, start_over, status_line,
+  Unmeasured, all_saved, click_all, long_way, long_way_link, open_evening, start_over, status_line,
 }
 import ./matters { Matter }
+import ./sight { Layout }
 
-with test_tabs
+with test_tabs, Layout = Unmeasured {}
 
 fn sentences(tab: BrowserTab) -> List<Text> {
   if not tab.is_visible("Evenings") { return [] }

@@ -1,8 +1,17 @@
 // Steps and questions that the page tests share.
 import json
+import page { Rect }
 import test_tabs { BrowserTab, css, open_blank_tab, wait }
 import ./journal { Journal }
 import ./reading { Reading }
+import ./sight { Layout }
+
+// With this nothing is scrolled clear of the bar, so a test can stay in the simulated browser.
+pub data Unmeasured {}
+
+pub Unmeasured is Layout {
+  fn rect(self, _selector: Str) -> Rect? { none }
+}
 
 // Opens the page on a reading that would take too long to reach by clicking.
 pub fn open_tab_after(steps: pure fn(edit Reading)) -> BrowserTab {

@@ -85,7 +85,7 @@ view Outcome(passage: Passage) {
   live changes = rewritten_outcome(passage)
 
   if not @outcome.is_empty() {
-    <p class="outcome" key={@outcome}>
+    <p class="outcome" id={session.outcome_id(passage)} tabindex="-1" key={@outcome}>
       for line in telling.outcome_lines(passage, session.walk) {
         <span class.rewritten={@changes.has(line)}>"{line} "</span>
       }

@@ -1,11 +1,12 @@
 import random
 import test_tabs { BrowserTab, css, open_tab }
-import ./helpers { click_all, find_the_letter, open_tab_after, story }
+import ./helpers { Unmeasured, click_all, find_the_letter, open_tab_after, story }
 import ./matters { Choice }
 import ./outline { Topic }
 import ./reading { Reading }
+import ./sight { Layout }
 
-with test_tabs
+with test_tabs, Layout = Unmeasured {}
 
 test "the page begins as one sentence, with four phrases to open" {
   tab = open_tab("/")

@@ -2,16 +2,17 @@ import json
 import random
 import test_tabs { BrowserTab, css, open_tab }
 import ./helpers {
-  all_saved, click_all, go_the_short_way, lane, listed, long_way_link, open_evening, short_tally,
-  short_way, start_over, story,
+  Unmeasured, all_saved, click_all, go_the_short_way, lane, listed, long_way_link, open_evening,
+  short_tally, short_way, start_over, story,
 }
 import ./evening { Evening }
 import ./journal { Journal }
 import ./matters { Matter }
 import ./outline { Topic }
 import ./samples { Move, make_move }
+import ./sight { Layout }
 
-with test_tabs
+with test_tabs, Layout = Unmeasured {}
 
 const never_home = "Your walk hasn’t reached home, so it won’t be kept."
 const go_home_first = never_home + " Go home first to keep it."

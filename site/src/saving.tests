@@ -1,12 +1,13 @@
 import test_tabs { BrowserTab, css, open_blank_tab, open_tab }
 import ./helpers {
-  click_all, fold_up, go_the_long_way, go_the_short_way, listed, long_tally, long_way,
+  Unmeasured, click_all, fold_up, go_the_long_way, go_the_short_way, listed, long_tally, long_way,
   long_way_link, open_evening, open_tab_after, short_tally, short_way, start_over, status_line,
   story,
 }
 import ./samples { evening_with_bends }
+import ./sight { Layout }
 
-with test_tabs
+with test_tabs, Layout = Unmeasured {}
 
 // The last version saved this after the short way, the long way, and then "got off the bus".
 fn earlier_save() -> Text {

@@ -1,12 +1,13 @@
 import test_tabs { BrowserTab, css, open_tab }
 import ./helpers {
-  all_saved, click_all, expect_to_read_the_long_way, fold_up, go_the_long_way, go_the_short_way,
-  listed, long_tally, long_way, long_way_link, open_phrases, open_tab_after, short_tally, short_way,
-  start_over, status_line, story,
+  Unmeasured, all_saved, click_all, expect_to_read_the_long_way, fold_up, go_the_long_way,
+  go_the_short_way, listed, long_tally, long_way, long_way_link, open_phrases, open_tab_after,
+  short_tally, short_way, start_over, status_line, story,
 }
 import ./samples { evening_with_bends }
+import ./sight { Layout }
 
-with test_tabs
+with test_tabs, Layout = Unmeasured {}
 
 // What the copied link adds to the site's own address.
 fn copy_a_link(tab: BrowserTab) -> Text {

@@ -4,6 +4,7 @@ import ./matters { Choice, Matter }
 import ./outline { Passage, crossroads, passage_at }
 import ./reading { Reading }
 import ./saving
+import ./sight
 import ./visit
 import ./walk { Walk }
 
@@ -42,7 +43,8 @@ pub fn toggle(passage: Passage) {
 pub fn choose(choice: Choice) {
   if visit.is_on { return }
   take_step(reading => reading.choose(choice))
-  Window.scroll_into_view(passage_id(crossroads(choice.matter, @walk)))
+  passage = crossroads(choice.matter, @walk)
+  sight.show_outcome(outcome_id(passage), passage_id(passage))
 }
 
 pub fn walk_to(stop: Int) {
@@ -109,3 +111,5 @@ pub fn fold_id(passage: Passage) -> HtmlName {
 }
 
 pub fn passage_id(passage: Passage) -> HtmlName { "phrase-and-{fold_id(passage)}" }
+
+pub fn outcome_id(passage: Passage) -> HtmlName { "outcome-in-{fold_id(passage)}" }

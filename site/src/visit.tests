@@ -1,11 +1,12 @@
 import test_tabs { BrowserTab, css, open_tab, wait }
 import ./helpers {
-  all_saved, click_all, expect_to_read_the_long_way, fold_up, go_the_long_way, go_the_short_way,
-  lane, listed, long_tally, long_way, open_evening, open_phrases, short_tally, short_way,
-  start_over, status_line, story,
+  Unmeasured, all_saved, click_all, expect_to_read_the_long_way, fold_up, go_the_long_way,
+  go_the_short_way, lane, listed, long_tally, long_way, open_evening, open_phrases, short_tally,
+  short_way, start_over, status_line, story,
 }
+import ./sight { Layout }
 
-with test_tabs
+with test_tabs, Layout = Unmeasured {}
 
 test "a kept evening unfolds to the words that it had at home, and can't be changed" {
   tab = open_tab("/")

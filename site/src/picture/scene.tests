@@ -1,8 +1,11 @@
 import test_tabs { BrowserTab, css, open_tab, wait }
-import ../helpers { click_all, go_the_short_way, open_tab_after, status_line, window_sizes }
+import ../helpers {
+  Unmeasured, click_all, go_the_short_way, open_tab_after, status_line, window_sizes,
+}
 import ../outline { Topic }
+import ../sight { Layout }
 
-with test_tabs
+with test_tabs, Layout = Unmeasured {}
 
 // Where something stands in the picture, from a transform that begins "translate(X Y)".
 fn spot(tab: BrowserTab, selector: Str) -> Text {
