@@ -1,6 +1,9 @@
 // Only in these tests does the page measure itself, as it does for a reader.
 import test_tabs { BrowserTab, css, open_tab, wait }
-import ./helpers { find_the_letter, fold_up, go_the_long_way, open_tab_after }
+import ./helpers {
+  find_the_letter, fold_up, go_the_long_way, go_the_short_way, open_tab_after, short_way,
+  start_over,
+}
 import ./matters { Matter }
 import ./outline { crossroads }
 
@@ -159,6 +162,32 @@ test "a choice keeps the focus, unless there's no room for it above its outcome"
   tab.press_in("Hold the ladder for her", "enter")
   wait(1s)
   expect tab.is_focused(css(focused)) and is_in_sight(tab, focused, height)
+}
+
+fn reach_the_second_ending(tab: BrowserTab) {
+  go_the_short_way(tab)
+  start_over(tab)
+  go_the_long_way(tab)
+  fold_up(tab)
+}
+
+test "on a phone, the ending's buttons are clear of the bar as they're tabbed to, either way" {
+  set_time_limit(2m)
+  (width, height) = each((390, 664), (320, 568), (667, 375))
+  tab = open_tab("/")
+  tab.resize(width, height)
+  reach_the_second_ending(tab)
+  for _ in tab.texts(css(".phrase")) { tab.press("tab") }
+  buttons: List<Str> = ["Copy the sentence", "Copy a link", "Walk it again", short_way]
+  for key in ["tab", "shift+tab"] {
+    for label in if key == "tab" { buttons } else { buttons.reversed() } {
+      tab.press(key)
+      wait(1s)
+      expect tab.is_focused(label) and is_in_sight(tab, ":focus", height)
+    }
+
+    tab.press(key)
+  }
 }
 
 test "clicking about at random breaks nothing" {
