@@ -1,8 +1,8 @@
 // Only in these tests does the page measure itself, as it does for a reader.
 import test_tabs { BrowserTab, css, open_tab, wait }
 import ./helpers {
-  find_the_letter, fold_up, go_the_long_way, go_the_short_way, open_tab_after, short_way,
-  start_over,
+  click_all, find_the_letter, fold_up, go_the_long_way, go_the_short_way, long_way_link,
+  open_tab_after, short_way, start_over,
 }
 import ./matters { Matter }
 import ./outline { crossroads }
@@ -18,6 +18,11 @@ fn clear_part(tab: BrowserTab, height: Int) -> (F64, F64) {
 fn is_in_sight(tab: BrowserTab, selector: Str, height: Int) -> Bool {
   (box, (top, bottom)) = (tab.bounding_box(css(selector)), clear_part(tab, height))
   top <= box.y and box.y + box.height <= bottom
+}
+
+fn shows_all_that_fits(tab: BrowserTab, selector: Str, height: Int) -> Bool {
+  (box, (top, bottom)) = (tab.bounding_box(css(selector)), clear_part(tab, height))
+  top <= box.y and (box.y + box.height <= bottom or box.y < top + 2.0)
 }
 
 test "on a small phone, all of the call is in sight, and then all of a change of mind" {
@@ -80,9 +85,7 @@ test "after any choice, its outcome is in sight, or else its first line is at th
       tab.scroll_by(css("html"), 0.0, [0.0, 400.0, -400.0][(pick + number) % 3])
       tab.press("enter")
       wait(50ms)
-      (box, (top, bottom)) = (tab.bounding_box(css(outcome)), clear_part(tab, height))
-      is_from_the_top = box.y + box.height > bottom and top <= box.y < top + 2.0
-      expect (choice, is_in_sight(tab, outcome, height) or is_from_the_top) == (choice, true)
+      expect (choice, shows_all_that_fits(tab, outcome, height)) == (choice, true)
     }
   }
 }
@@ -187,6 +190,58 @@ test "on a phone, the ending's buttons are clear of the bar as they're tabbed to
     }
 
     tab.press(key)
+  }
+}
+
+type Screen = walk | ending | evening
+
+// The walk and the evening have the tallest bars that they can.
+fn open_screen(screen: Screen) -> BrowserTab {
+  tab = if screen == :walk { open_tab_avoiding_all(is_late: false) } else { open_tab("/") }
+  match screen {
+    :walk => tab.click("Hurry home")
+    :ending => reach_the_second_ending(tab)
+    :evening => {
+      tab.click("got off the bus")
+      tab.set_storage_full(true)
+      tab.visit(long_way_link)
+      click_all(tab, ["Keep this evening", "Dismiss", "Unfold it all"])
+    }
+  }
+
+  tab.set_reduced_motion(true)
+  tab
+}
+
+test "on any screen, each control that's tabbed to is clear of the bar and the picture" {
+  set_time_limit(3m)
+  (width, height) = each((600, 600), (320, 568), (568, 320))
+  tab = open_screen(each(Screen.all))
+  tab.resize(width, height)
+  others = tab.count(css("main > :not(.controls) :is(button, [role=button])")) - 1
+  tab.focus(css("header > button:first-of-type"))
+  for key in ["tab", "shift+tab"] {
+    for _ in 0..others {
+      tab.press(key)
+      wait(50ms)
+      name = tab.name_of(css(":focus"))
+      expect (name, shows_all_that_fits(tab, ":focus", height)) == (name, true)
+    }
+  }
+}
+
+test "a phrase that's opened or closed by the keyboard stays clear, even as the ending returns" {
+  set_time_limit(3m)
+  (width, height) = each((600, 600), (320, 568), (568, 320))
+  tab = open_screen(:ending)
+  tab.resize(width, height)
+  for _ in tab.texts(css(".phrase")) {
+    for key in ["tab", "enter", "enter"] {
+      tab.press(key)
+      wait(1s)
+      name = tab.name_of(css(".phrase:focus"))
+      expect (name, key, shows_all_that_fits(tab, ":focus", height)) == (name, key, true)
+    }
   }
 }
 
