@@ -40,10 +40,8 @@
   }
 }
 
-/* Whatever is scrolled to has some of the story above it, and clears the bar below. */
-.passage,
-.phrase,
-.choices button {
+/* A passage that's scrolled to has some of the story above it, and clears the bar below. */
+.passage {
   scroll-margin: 4rem 0 10.5rem;
 }
 
@@ -169,9 +167,7 @@
     line-height: 1.45;
   }
 
-  .passage,
-  .phrase,
-  .choices button {
+  .passage {
     scroll-margin: 0 0 var(--bar);
   }
 

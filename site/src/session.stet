@@ -38,6 +38,7 @@ pub fn toggle(passage: Passage) {
   }
 
   if not was_open { Window.scroll_into_view(passage_id(passage)) }
+  sight.show_focused_passage()
 }
 
 pub fn choose(choice: Choice) {

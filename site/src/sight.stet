@@ -1,5 +1,6 @@
 // Scrolls things clear of the picture and the bar. Those are measured, since the bar's height
 // depends on what it says and how that wraps.
+import browser
 import page { Rect }
 
 // Measuring needs Chromium, so the tests that aren't about layout leave it out.
@@ -56,6 +57,7 @@ fn scroll_by(distance: Int) {
 pub action show_outcome(outcome_id: HtmlName, passage_id: HtmlName) {
   restart if running
 
+  show.stop()
   await next_draw()
   (some(outcome), some(passage), some(clear)) =
     (span_of("#{outcome_id}"), span_of("#{passage_id}"), clear_span()) else return
@@ -67,4 +69,30 @@ pub action show_outcome(outcome_id: HtmlName, passage_id: HtmlName) {
   }
 
   scroll_by(distance)
+}
+
+var last_focused: Element? = none
+
+// A control gets the focus again when the reader comes back from another window, and they may have
+// scrolled on from it.
+pub fn follow_focus() {
+  if document.active_element != @last_focused { show_focus() }
+  @last_focused = document.active_element
+}
+
+// The browser takes a control that's under the bar to be in sight, so its scrolling isn't enough.
+pub fn show_focus() {
+  show("main > :not(.controls) :is(button, .phrase):focus-visible:not(dialog *)")
+}
+
+// A phrase can move as it opens or closes, as when the ending goes or comes back.
+pub fn show_focused_passage() { show(".passage:has(> :focus-visible)") }
+
+// This waits a frame, to come after any scrolling that the browser starts for the same event.
+action show(selector: Text) {
+  restart if running
+
+  _ = await Window.next_frame()
+  (some(wanted), some(clear)) = (span_of(selector), clear_span()) else return
+  scroll_by(distance_to_show(wanted, clear, wanted.top))
 }

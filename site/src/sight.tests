@@ -165,6 +165,7 @@ test "a choice keeps the focus, unless there's no room for it above its outcome"
   tab.press_in("Hold the ladder for her", "enter")
   wait(1s)
   expect tab.is_focused(css(focused)) and is_in_sight(tab, focused, height)
+  expect is_in_sight(tab, ".outcome", height)
 }
 
 fn reach_the_second_ending(tab: BrowserTab) {
@@ -243,6 +244,32 @@ test "a phrase that's opened or closed by the keyboard stays clear, even as the 
       expect (name, key, shows_all_that_fits(tab, ":focus", height)) == (name, key, true)
     }
   }
+}
+
+test "the bar doesn't grow over the button that couldn't keep an evening" {
+  set_time_limit(2m)
+  tab = open_tab("/")
+  tab.click("got off the bus")
+  tab.set_storage_full(true)
+  tab.resize(320, 568)
+  tab.visit(long_way_link)
+  tab.focus("came home humming")
+  for key in ["tab", "enter"] {
+    tab.press(key)
+    wait(1s)
+    expect tab.is_focused("Keep this evening") and is_in_sight(tab, ":focus", 568)
+  }
+}
+
+test "coming back to the window doesn't scroll back to the control that has the focus" {
+  set_time_limit(2m)
+  tab = open_screen(:walk)
+  tab.press_in("got off the bus", "tab")
+  wait(1s)
+  tab.scroll_by(css("html"), 0.0, 600.0)
+  tab.fire_event(css(":focus"), "focusin")
+  wait(1s)
+  expect not is_in_sight(tab, ":focus", 800)
 }
 
 test "clicking about at random breaks nothing" {

@@ -23,10 +23,6 @@ h2 {
   padding: 0 var(--gutter) 2rem;
 }
 
-.actions :global(button) {
-  scroll-margin-bottom: var(--bar);
-}
-
 .no-evening {
   padding: 1rem var(--gutter);
   font-size: clamp(1.3rem, 2.25vw, 2rem);

@@ -7,6 +7,7 @@ import ./questions
 import ./saving
 import ./sending { CopyLink }
 import ./session
+import ./sight
 import ./visit
 
 pub view Visit() {
@@ -46,6 +47,7 @@ pub view Visit() {
 fn keep(evening: Evening) {
   saving.keep(evening)
   visit.mark_as_listed(evening)
+  sight.show_focus()  // The bar grows if it has to say that the evening isn't saved.
 }
 
 action confirm_forget(evening: Evening) {
