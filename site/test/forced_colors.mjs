@@ -13,7 +13,7 @@ const status = (tab) => tab.run(() => document.querySelector(".controls p").text
 async function visiblyMarked(tab, selector) {
   const marked = [];
   const count = await tab.run((selector) => {
-    window.matches = document.querySelectorAll(selector);
+    window.matches = [...document.querySelectorAll(selector)].filter((it) => it.textContent.trim());
     return matches.length;
   }, selector);
 
@@ -49,7 +49,28 @@ async function checkTheCall(openTab, media, expectedStatus) {
   assert.equal(await status(tab), expectedStatus);
 }
 
+// A hurry, a decision and a change of mind, which mark phrases, plain words, a line of an outcome
+// and the sentence over the picture. The colors are switched while the page is open.
+async function checkEveryMark(openTab, scheme) {
+  const tab = await openTab({});
+  const steps = [
+    ["took the lane", "came to a green gate", "a neighbor", "Hurry home"],
+    ["Hold the ladder for her", "Face Nell’s message", "Call her, without listening"],
+    ["Ask about that morning"],
+  ];
+  for (const labels of steps) {
+    for (const label of labels) await tab.click(label);
+    await tab.setMedia({ "prefers-color-scheme": scheme });
+    const [marks, usualStatus] = [await visiblyMarked(tab, ".rewritten, .changed"), await status(tab)];
+    assert.ok(marks.length > 2);
+    await tab.setMedia({ "prefers-color-scheme": scheme, ...forced });
+    assert.deepEqual(await visiblyMarked(tab, ".rewritten, .changed"), marks);
+    assert.equal(await status(tab), usualStatus.replace(inGold, inNoColor));
+  }
+}
+
 await withChromium(async (openTab) => {
+  for (const scheme of ["light", "dark"]) await checkEveryMark(openTab, scheme);
   await checkTheCall(openTab, {}, inGold);
   await checkTheCall(openTab, forced, inNoColor);
 });
