@@ -31,6 +31,7 @@ It's written in Stet, whose pages are experimental, and it has only been tried i
 ## What's in sight
 - **A choice's outcome** is scrolled wholly clear of the bar and the picture, or shown from its first line if it's too tall for that. If that hides a choice that was made by the keyboard, the outcome takes the focus.
 - **A control that's reached by the keyboard** is scrolled clear of both in the same way, on a walk, an ending or an evening.
+- **In forced colors,** what changed is marked in the browser's own color for marks, and the bar names no color.
 - **On a phone,** every avoided matter can be read without scrolling sideways.
 
 ## The rules, and how they're kept

@@ -1,4 +1,5 @@
 // The bar beneath the story, which says where things stand and moves the walker on.
+import browser
 import icons { Icon }
 import ./link
 import ./matters { Matter }
@@ -7,6 +8,14 @@ import ./session
 import ./story/hill { count_bends }
 import ./visit
 import ./walk { Walk }
+
+var has_forced_colors = false
+
+task watch_colors {
+  query = window.match_media("(forced-colors: active)")
+  @has_forced_colors = query.matches
+  query.on_change(_ => @has_forced_colors = query.matches)
+}
 
 pub view Controls() {
   live avoided = Matter.all.filter(matter => session.walk.is_avoiding(matter))
@@ -82,6 +91,7 @@ fn status() -> Text {
   match session.news {
     :hurried_past(matters) =>
       "You hurried past {listed(matters)}, and the lane grew {count_bends(matters.size)}."
+    :decided if @has_forced_colors => "That rewrote the story. What changed is marked."
     :decided => "That rewrote the story. What changed is marked in gold."
     :nothing if session.reading.seen.is_empty() => "Choose any underlined words to linger on."
     :nothing if session.is_ended => "It is all still in there. Open any phrase to see."

@@ -84,6 +84,20 @@
   animation: mark 1.1s ease-out;
 }
 
+/* Forced colors leave out a gradient, and make all text one color. */
+@media (forced-colors: active) {
+  .rewritten,
+  .changed {
+    forced-color-adjust: none;
+    background: Mark;
+    color: MarkText;
+    text-decoration: inherit;
+    text-decoration-color: MarkText;
+    text-underline-offset: 0.08em;
+    text-shadow: none;
+  }
+}
+
 /* A fold is a one-row grid, so that its height can be animated. */
 .fold {
   display: grid;
