@@ -10,7 +10,7 @@ It's written in Stet, whose pages are experimental, and it has only been tried i
 
     stet run --watch                  # serves it at http://127.0.0.1:8080
     stet prove --thorough
-    stet test --thorough --scripts    # a few of the tests need Chromium
+    stet test --thorough --scripts    # the tests of layout and of colors need Chromium
     stet release                      # writes the site to site/dist
 
 ## Reading from home
@@ -34,9 +34,18 @@ It's written in Stet, whose pages are experimental, and it has only been tried i
 - **In forced colors,** what changed is marked in the browser's own color for marks, and the bar names no color.
 - **On a phone,** every avoided matter can be read without scrolling sideways.
 
+## Limits
+- A crash can lose the last minute of a walk, even if it had got home.
+- A spoiled save can lose its evening, or keep it as it stood on an earlier visit home.
+- An altered link can open as another evening.
+- On a crowded hill, a click can reach a nearby bend.
+- An upright phone shows only the landmarks near the walker.
+- If two tabs keep an evening within a few milliseconds, one could be lost, as the browser has no lock on its storage.
+- Once a tab has failed to save, it stops following the walk in other tabs. If they then go on with it, that tab saves its evenings but not its walk, until it's reloaded.
+
 ## The rules, and how they're kept
 
-The proofs cover the steps of a walk, which lines of the story are chosen, the list of evenings and the code in a link. Three gaps apply to all of the rules below.
+The proofs cover the steps of a walk, which lines of the story are chosen, the list of evenings, the code in a link and how far to scroll. Three gaps apply to all of the rules below.
 - **The words.** No proof reads English, or checks that the chosen lines are the ones that are put into words.
 - **The page.** That each button takes the right step, that the page draws the result, and that the browser saves it and reads it back, are only tested.
 - **Panics.** No proof says anything about a step that panics.
@@ -75,30 +84,32 @@ Reopening a later passage, or deciding in one, never bends the lane.
 - **Tested:** that the passage has the words that it would have down the lane, and that it's in the tally and the link, even after a reload or **Walk on from here**.
 
 ### No evening is lost unless it's forgotten
-When a walk ends, its evening is set aside, and waits there until the list has been saved with it. What's proved is each step on the way. That a saved evening is still there at the next visit is only tested.
+When a walk ends, its evening is set aside, and waits there until the list has been saved with it. So does a link's, if there's no room to keep it. What's proved is each step on the way. That a saved evening is still there at the next visit is only tested.
 - **Proved:** leaving home doesn't change the evening that the walker had there. Only a step that ends at home replaces it. Starting over, or walking on from another evening, sets it aside, and it stays there until the page releases it.
 - **Proved:** keeping an evening puts it first, once, and leaves the others in order. Forgetting takes off just that one, and the page never forgets one unless the reader has said yes to a question.
 - **Tested:** that each evening that's set aside reaches the list, and that the page never empties or replaces the list. That includes full storage, a tab that's out of date, a spoiled walk, a spoiled evening and the last version's save.
 - **Tested,** on random steps in two tabs as storage fills and empties: an evening is called kept just if a reload would list it.
-- **Neither:** an evening can still be lost in these ways, which REVIEWS.md describes.
-  - One that's marked "Not saved" may last only until the tab is reloaded or closed.
-  - If the browser crashes, the walk in progress can lose up to a minute, even if it had got home.
-  - If the saved walk is spoiled, its evening may go with it, or be kept as it stood on an earlier visit home.
-  - If two tabs keep an evening within a few milliseconds, one could be lost, as the browser has no lock on its storage.
+- **Neither:** an evening that's marked "Not saved" may last only until the tab is reloaded or closed. The limits above give the other ways to lose one.
 
 ### What a question says will become of the walk is what becomes of it
-- **Proved:** each walk has one of four fates, and starting over or walking on sets aside just what that fate says: this evening, the one that it last had at home, or nothing. Where the fate advises going home first, doing so keeps the walk.
-- **Tested,** on generated walks: that each question has the words for that fate, and that the list then agrees. So is that a question is withdrawn if another tab's step makes it untrue, and that a yes ends nothing in a tab that missed that step.
+- **Proved:** starting over or walking on sets aside what the walk's fate says: its evening as it is, the one that it last had at home, or nothing. If the fate is the one that advises going home first, doing so keeps the walk.
+- **Tested,** on generated walks: that each question has the words for that fate, and that the list then agrees.
+- **Tested:** that a question is withdrawn if another tab's step makes it untrue, and that a yes ends nothing in a tab that missed that step.
 
 ### An evening tells what it told at home, and reading it changes nothing
 - **Proved:** an evening has just the decisions, bends and passages that there were at home. Unfolding it changes none of them, and opens no other passage. Walking on from it starts with the same ones, folded.
 - **Proved:** the code in a link can't open as a different evening, so long as it arrives unchanged. It has 36 characters and one more for each bend, and one that's cut short can't pass for a whole one.
 - **Tested:** that every code does open, on generated evenings, and that one that breaks a rule or is too long doesn't.
 - **Tested:** that the page shows the same words as at home, and that reading saves nothing, even if a choice is pressed.
-- **Neither:** a link whose letters were changed on the way can open as another evening. An evening holds no prose, so a later version that edits the story edits it too.
+- **Neither:** a link whose letters were changed on the way isn't always refused. An evening holds no prose, so a later version that edits the story edits it too.
+
+### An outcome, or a control that has the focus, is in sight
+- **Proved:** scrolling by the distance that's worked out puts it wholly in the clear part of the window, or else its first line at the top.
+- **Tested,** in Chromium: measuring that part, and scrolling. That's tried on every choice in six windows, and on every control of a walk, an ending and an evening in three.
 
 ### The page
 - **Tested:** under random clicks the page shows the words that the rules tell, each choice's button does what its label says, and all that a change of mind rewrites is marked, apart from that decision's own outcome. So are the other controls, the picture, two tabs at once and the layout in windows of 37 shapes.
+- **Tested,** by comparing Chromium's pictures: forcing colors, light or dark, takes away no mark.
 - **Checked at run time:** a saved walk is refused if it couldn't keep the rules, as when it has a bend for something never noticed, has noticed something never shown, has shown a bend that isn't there, or has left an unresolved matter behind. A kept or sent evening is checked by the same rules.
 
 ## Where the brief was silent
@@ -108,6 +119,7 @@ When a walk ends, its evening is set aside, and waits there until the list has b
 - Walking on from a sent evening doesn't keep it, but the copy is kept when it ends, as any walk is. Its inner passages are open, as if it had been read through and folded.
 - A link offers **Keep this evening** even if it's kept already, which moves it to the top. Forgetting an evening doesn't stop its links from opening.
 - An evening that only had room to be saved with the walk outlasts a reload, but is marked "Not saved" until it's saved in the list. An earlier version's sentence is never marked.
+- An unsaved evening that's open when the page is reloaded leaves the list, but its address still opens it as if it had been sent.
 - If the browser refuses to save that an evening is forgotten, it stays in the list.
 - An earlier version's sentence stays beside a new evening with the same words. It doesn't open, so it can't be forgotten.
 - If a spoiled walk had been home, and that evening can still be read, it's kept. An evening that can't be read stays in storage, and the reader is told until they dismiss the notice.
@@ -116,7 +128,7 @@ When a walk ends, its evening is set aside, and waits there until the list has b
 - There's no limit on bends. The lane thins to fit them, though beyond about fifty they're hard to tell apart.
 
 ## The code
-It's all in site/src.
+It's all in site/src, apart from the test of forced colors, which is in site/test.
 
 | Files | What they have |
 |-|-|
