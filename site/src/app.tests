@@ -1,7 +1,8 @@
 import test_tabs { BrowserTab, css, open_tab, wait }
 import ./helpers {
-  Unmeasured, click_all, find_the_letter, fold_up, go_the_short_way, open_tab_after, short_way,
-  status_line, story, window_sizes,
+  Unmeasured, click_all, find_the_letter, fold_up, go_the_short_way, open_tab_after,
+  save_behind_its_back, short_way, spoil_walk, status_line, store_walk, stored_walk, story,
+  window_sizes,
 }
 import ./matters { Matter }
 import ./outline { crossroads }
@@ -64,11 +65,6 @@ test "two tabs take turns at the same walk" {
   expect first.is_visible("walked home") and first.count(css(".rewritten")) == 0
 }
 
-// Saves another tab's walk unheard, as happens to a tab that the browser has frozen.
-fn save_behind_its_back(tab: BrowserTab, other: BrowserTab) {
-  tab.store(:local, "the-long-way-home", other.stored(:local, "the-long-way-home"), is_heard: false)
-}
-
 test "walking it again, in a tab that's out of date, doesn't erase a newer walk" {
   (stale, newer) = (open_tab("/"), open_tab("/", browser: "elsewhere"))
   go_the_short_way(stale)
@@ -100,7 +96,7 @@ test "whatever is clicked in a tab that's out of date, it only catches up" {
   save_behind_its_back(stale, newer)
   stale.click(clicks[clicks.size - 1])
   wait(1s)
-  expect stale.stored(:local, "the-long-way-home") == newer.stored(:local, "the-long-way-home")
+  expect stored_walk(stale) == stored_walk(newer)
   expect story(stale) == story(newer) and status_line(stale) == status_line(newer)
   expect stale.count(css(".rewritten")) == 0
 }
@@ -108,8 +104,7 @@ test "whatever is clicked in a tab that's out of date, it only catches up" {
 test "a saved walk with a bend for something never noticed is set aside" {
   tab = open_tab("/")
   tab.click("Hurry home")
-  saved = tab.stored(:local, "the-long-way-home") else panic("nothing was saved")
-  tab.store(:local, "the-long-way-home", saved.replace(`"bends":["message"]`, `"bends":["dog"]`))
+  spoil_walk(tab, `"bends":["message"]`, `"bends":["dog"]`)
   tab.reload()
   expect tab.is_visible("walked home")
 }
@@ -125,11 +120,7 @@ test "the walk goes on when the browser can't save it" {
 test "the walk goes on when the browser stops saving it partway, or what's saved can't be read" {
   tab = open_tab("/")
   tab.click("got off the bus")
-  if each(true, false) {
-    tab.set_storage_full(true)
-  } else {
-    tab.store(:local, "the-long-way-home", "nonsense")
-  }
+  if each(true, false) { tab.set_storage_full(true) } else { store_walk(tab, "nonsense") }
 
   go_the_short_way(tab)
   fold_up(tab)

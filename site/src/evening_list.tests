@@ -2,6 +2,7 @@ import random
 import test_tabs { BrowserTab, css, open_tab }
 import ./helpers {
   Unmeasured, all_saved, click_all, long_way, long_way_link, open_evening, start_over, status_line,
+  store_shelf, store_walk,
 }
 import ./matters { Matter }
 import ./sight { Layout }
@@ -19,8 +20,8 @@ fn sentences(tab: BrowserTab) -> List<Text> {
 // What a reload would list, found in another browser so as to disturb nothing.
 fn listed_after_reload(tab: BrowserTab, witness: BrowserTab) -> List<Text> {
   (walk, shelf) = all_saved(tab)
-  witness.store(:local, "the-long-way-home", walk, is_heard: false)
-  witness.store(:unsent, "the-long-way-home-evenings", shelf, is_heard: false)
+  store_walk(witness, walk, is_heard: false)
+  store_shelf(witness, shelf, is_heard: false)
   witness.reload()
   sentences(witness)
 }

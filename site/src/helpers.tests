@@ -13,14 +13,48 @@ pub Unmeasured is Layout {
   fn rect(self, _selector: Str) -> Rect? { none }
 }
 
+// These aren't taken from the program, since changing one there would lose what readers have saved.
+const walk_key = "the-long-way-home"
+const shelf_key = "the-long-way-home-evenings"
+
+pub fn stored_walk(tab: BrowserTab) -> Text? { tab.stored(:local, walk_key) }
+
+pub fn stored_unreadable_walk(tab: BrowserTab) -> Text? { tab.stored(:local, "{walk_key}.unread") }
+
+pub fn stored_shelf(tab: BrowserTab) -> Text? { tab.stored(:unsent, shelf_key) }
+
+pub fn all_saved(tab: BrowserTab) -> (Text?, Text?) { (stored_walk(tab), stored_shelf(tab)) }
+
+pub fn store_walk(tab: BrowserTab, text: Str?, is_heard: Bool = true) {
+  tab.store(:local, walk_key, text, is_heard: is_heard)
+}
+
+pub fn store_shelf(tab: BrowserTab, text: Str?, is_heard: Bool = true) {
+  tab.store(:unsent, shelf_key, text, is_heard: is_heard)
+}
+
+pub fn spoil_walk(tab: BrowserTab, sound: Str, spoiled: Str) {
+  saved = stored_walk(tab) else panic("nothing was saved")
+  store_walk(tab, saved.replace(sound, spoiled))
+}
+
+// Saves another tab's walk unheard, as happens to a tab that the browser has frozen.
+pub fn save_behind_its_back(tab: BrowserTab, other: BrowserTab) {
+  store_walk(tab, stored_walk(other), is_heard: false)
+}
+
+pub fn open_tab_on(walk: Str) -> BrowserTab {
+  tab = open_blank_tab()
+  store_walk(tab, walk)
+  tab.visit("/")
+  tab
+}
+
 // Opens the page on a reading that would take too long to reach by clicking.
 pub fn open_tab_after(steps: pure fn(edit Reading)) -> BrowserTab {
   var journal = Journal()
   journal.take_step(steps)
-  tab = open_blank_tab()
-  tab.store(:local, "the-long-way-home", json.encode(journal))
-  tab.visit("/")
-  tab
+  open_tab_on(json.encode(journal))
 }
 
 pub fn click_all(tab: BrowserTab, labels: [Str]) {
@@ -93,10 +127,6 @@ pub fn open_evening(tab: BrowserTab, sentence: Str) {
 pub fn lane(tab: BrowserTab) -> Text? { tab.attribute(css(".scene"), "aria-label") }
 
 pub fn open_phrases(tab: BrowserTab) -> List<Text> { tab.texts(css(".phrase[aria-expanded=true]")) }
-
-pub fn all_saved(tab: BrowserTab) -> (Text?, Text?) {
-  (tab.stored(:local, "the-long-way-home"), tab.stored(:unsent, "the-long-way-home-evenings"))
-}
 
 // `at_home` is what the walk itself showed, with its eight passages open.
 pub fn expect_to_read_the_long_way(tab: BrowserTab, at_home: Str) {

@@ -2,8 +2,8 @@ import json
 import random
 import test_tabs { BrowserTab, css, open_tab }
 import ./helpers {
-  Unmeasured, all_saved, click_all, go_the_short_way, lane, listed, long_way_link, open_evening,
-  short_tally, short_way, start_over, story,
+  Unmeasured, click_all, go_the_short_way, lane, listed, long_way_link, open_evening,
+  save_behind_its_back, short_tally, short_way, store_shelf, store_walk, story,
 }
 import ./evening { Evening }
 import ./journal { Journal }
@@ -76,7 +76,7 @@ test "a yes ends nothing in a tab that hasn't heard that the walk has been home 
   for tab in [stale, newer] { decide_at_the_last_bend(tab) }
   click_all(newer, ["Go home", "Go to bend 1"])
   stale.click("Start over")
-  stale.store(:local, "the-long-way-home", all_saved(newer).0, is_heard: false)
+  save_behind_its_back(stale, newer)
   stale.click("Go back")
   expect story(stale) == story(newer) and not stale.is_visible("Evenings")
   stale.click("Start over")
@@ -113,8 +113,8 @@ test "whatever either question says will become of a walk is what becomes of it"
   for seed in 0..40 {
     (journal, last_at_home) = draw_walk(seed)
     if journal.reading.seen.is_empty() { continue }
-    tab.store(:local, "the-long-way-home", json.encode(journal))
-    tab.store(:unsent, "the-long-way-home-evenings", none)
+    store_walk(tab, json.encode(journal))
+    store_shelf(tab, none)
     tab.visit(address)
     tab.click(asker)
     words = question(tab)
@@ -130,7 +130,7 @@ test "whatever either question says will become of a walk is what becomes of it"
     }
 
     // The advice is given just when one press would follow it.
-    tab.store(:local, "the-long-way-home", json.encode(journal))
+    store_walk(tab, json.encode(journal))
     click_all(tab, ["Go to the house", "Start over"])
     expect (question(tab) == at_home) == (words == go_home_first)
     tab.click("Keep walking")

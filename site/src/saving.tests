@@ -1,8 +1,9 @@
 import test_tabs { BrowserTab, css, open_blank_tab, open_tab }
 import ./helpers {
   Unmeasured, click_all, fold_up, go_the_long_way, go_the_short_way, listed, long_tally, long_way,
-  long_way_link, open_evening, open_tab_after, short_tally, short_way, start_over, status_line,
-  story,
+  long_way_link, open_evening, open_tab_after, open_tab_on, short_tally, short_way, spoil_walk,
+  start_over, status_line, store_shelf, store_walk, stored_shelf, stored_unreadable_walk,
+  stored_walk, story,
 }
 import ./samples { evening_with_bends }
 import ./sight { Layout }
@@ -23,13 +24,6 @@ fn earlier_save() -> Text {
     + `"],"left_home_with":"`
     + long_way
     + `"}`
-}
-
-fn open_tab_on(saved: Str) -> BrowserTab {
-  tab = open_blank_tab()
-  tab.store(:local, "the-long-way-home", saved)
-  tab.visit("/")
-  tab
 }
 
 // Takes a walk like no other here, to read the list at its ending.
@@ -61,8 +55,8 @@ test "a tab that hasn't heard of another's evening doesn't erase it" {
   go_the_long_way(newer)
   start_over(newer)
   go_the_short_way(stale)
-  shelf = newer.stored(:unsent, "the-long-way-home-evenings")
-  stale.store(:unsent, "the-long-way-home-evenings", shelf, is_heard: false)
+  shelf = stored_shelf(newer)
+  store_shelf(stale, shelf, is_heard: false)
   start_over(stale)
   expect listed_at_ending(stale) == [short_way, short_tally, long_way, long_tally]
 }
@@ -95,14 +89,14 @@ test "evenings outlast a saved walk that can't be read, and the reader is told" 
   keep_both_ways(tab)
   tab.click("Hurry home")
   expect losses(tab) == []
-  saved = tab.stored(:local, "the-long-way-home") else panic("nothing was saved")
+  saved = stored_walk(tab) else panic("nothing was saved")
   spoiled = each<Text>("nonsense", "", saved.replace(`"bends":["message"]`, `"bends":["dog"]`))
   is_heard = each(false, true)
-  tab.store(:local, "the-long-way-home", spoiled, is_heard: is_heard)
+  store_walk(tab, spoiled, is_heard: is_heard)
   if not is_heard { tab.reload() }
   expect losses(tab) == [walk_lost] and tab.is_visible("walked home")
   expect listed_at_ending(tab) == [long_way, long_tally, short_way, short_tally]
-  expect tab.stored(:local, "the-long-way-home.unread") == spoiled
+  expect stored_unreadable_walk(tab) == spoiled
   tab.click("Dismiss")
   expect losses(tab) == []
 }
@@ -111,7 +105,7 @@ test "a tab that only finds its walk spoiled at the next click says so too" {
   tab = open_tab("/")
   if each(false, true) { tab.click("Walk on") }
   spoiled = earlier_save().replace(`"position":0`, `"position":99`)
-  tab.store(:local, "the-long-way-home", spoiled, is_heard: false)
+  store_walk(tab, spoiled, is_heard: false)
   tab.click("got off the bus")
   expect losses(tab) == [walk_lost] and listed_at_ending(tab) == [long_way, short_way]
 }
@@ -119,7 +113,7 @@ test "a tab that only finds its walk spoiled at the next click says so too" {
 test "an earlier version's sentences outlast its spoiled walk" {
   tab = open_tab_on(earlier_save().replace(`"position":0`, `"position":99`))
   expect losses(tab) == [walk_lost]
-  tab.store(:local, "the-long-way-home", "nonsense")
+  store_walk(tab, "nonsense")
   tab.reload()
   expect listed_at_ending(tab) == [long_way, short_way]
 }
@@ -129,9 +123,9 @@ test "an evening that can't be read costs only itself, and the reader is told on
   tab = open_tab("/")
   keep_both_ways(tab)
   tab.click("got off the bus")
-  shelf = tab.stored(:unsent, "the-long-way-home-evenings") else panic("nothing was saved")
+  shelf = stored_shelf(tab) else panic("nothing was saved")
   damage = each(`"position":3`, `"position":70`, `"posit`)
-  tab.store(:unsent, "the-long-way-home-evenings", shelf.replace(`"position":7`, damage))
+  store_shelf(tab, shelf.replace(`"position":7`, damage))
   tab.reload()
   expect losses(tab) == ["1 saved evening couldn’t be read."]
   expect tab.is_visible("the old wooden shelter")
@@ -142,15 +136,14 @@ test "an evening that can't be read costs only itself, and the reader is told on
   tab.click("Walk it again")
   tab.reload()
   expect losses(tab) == [] and listed_at_ending(tab).size == 4
-  expect tab.stored(:unsent, "the-long-way-home-evenings")?.contains("pick_pears") == true
+  expect stored_shelf(tab)?.contains("pick_pears") == true
 }
 
 test "the walk carries on if only the evening that it last had at home can't be read" {
   tab = open_tab("/")
   go_the_short_way(tab)
   tab.click("Go to the bus stop")
-  saved = tab.stored(:local, "the-long-way-home") else panic("nothing was saved")
-  tab.store(:local, "the-long-way-home", saved.replace(`"position":5`, `"position":4`))
+  spoil_walk(tab, `"position":5`, `"position":4`)
   expect losses(tab) == ["1 saved evening couldn’t be read."]
   expect tab.is_visible("called my sister") and tab.is_visible("the old wooden shelter")
 }
@@ -158,7 +151,7 @@ test "the walk carries on if only the evening that it last had at home can't be 
 test "a new walk goes on after a spoiled one is dismissed, even if it can't be saved" {
   tab = open_blank_tab()
   spoiled = each<Text>("nonsense", earlier_save().replace(`"position":0`, `"position":99`))
-  tab.store(:local, "the-long-way-home", spoiled)
+  store_walk(tab, spoiled)
   tab.set_storage_full(each(false, true))
   tab.visit("/")
   tab.click(css(".losses button"))
@@ -177,7 +170,7 @@ test "an earlier version's sentences don't open" {
 test "evenings still unfold after the saved walk is spoiled" {
   tab = open_tab("/")
   keep_both_ways(tab)
-  tab.store(:local, "the-long-way-home", "nonsense", is_heard: false)
+  store_walk(tab, "nonsense", is_heard: false)
   tab.reload()
   for (sentence, passages) in [(short_way, 3), (long_way, 8)] {
     open_evening(tab, sentence)
@@ -204,8 +197,7 @@ test "a walk that's spoiled at home is kept with the last passage that was read 
   tab = open_tab("/")
   go_the_short_way(tab)
   tab.click("got off the bus")
-  saved = tab.stored(:local, "the-long-way-home") else panic("nothing was saved")
-  tab.store(:local, "the-long-way-home", saved.replace(`"opened":[{`, `"opened":[0,{`))
+  spoil_walk(tab, `"opened":[{`, `"opened":[0,{`)
   expect losses(tab) == [walk_lost] and listed(tab) == [short_way, "1 of 4 decisions, 4 passages"]
 }
 

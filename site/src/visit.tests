@@ -1,8 +1,8 @@
 import test_tabs { BrowserTab, css, open_tab, wait }
 import ./helpers {
   Unmeasured, all_saved, click_all, expect_to_read_the_long_way, fold_up, go_the_long_way,
-  go_the_short_way, lane, listed, long_tally, long_way, open_evening, open_phrases, short_tally,
-  short_way, start_over, status_line, story,
+  go_the_short_way, lane, listed, long_tally, long_way, open_evening, open_phrases,
+  save_behind_its_back, short_tally, short_way, start_over, status_line, story,
 }
 import ./sight { Layout }
 
@@ -190,7 +190,7 @@ test "walking on, in a tab that's out of date, doesn't erase a newer walk unaske
   start_over(stale)
   open_evening(stale, short_way)
   newer.click("Hurry home")
-  stale.store(:local, "the-long-way-home", all_saved(newer).0, is_heard: false)
+  save_behind_its_back(stale, newer)
   click_all(stale, ["Walk on from here", "Walk on from here", "Keep my walk", "Back to my walk"])
   expect story(stale) == story(newer)
 }
