@@ -1,6 +1,6 @@
 import test_tabs { BrowserTab, css, open_tab, wait }
 import ./helpers {
-  Unmeasured, click_all, find_the_letter, fold_up, go_the_short_way, open_tab_after,
+  Unmeasured, click_all, find_the_letter, fold_up, go_the_short_way, listed, open_tab_after,
   save_behind_its_back, short_way, spoil_walk, status_line, store_walk, stored_walk, story,
   window_sizes,
 }
@@ -36,13 +36,13 @@ test "finished walks are remembered once each, and abandoned ones aren't" {
   for _ in 0..2 {
     go_the_short_way(tab)
     fold_up(tab)
-    expect tab.count(css(".ending li")) == 0
+    expect listed(tab, at: :ending) == []
     tab.click("Walk it again")
   }
 
   click_all(tab, ["Hurry home", "Start over", "Go back", "Hurry home", "Just listen", "Go home"])
   fold_up(tab)
-  expect tab.texts(css(".ending .sentence")) == [short_way]
+  expect listed(tab, at: :ending, only: ".sentence") == [short_way]
 }
 
 test "a finished walk is remembered even if the reader looks back into it before starting over" {
@@ -52,7 +52,7 @@ test "a finished walk is remembered even if the reader looks back into it before
   click_all(tab, [each("got off the bus", "Go to the bus stop"), "Start over", "Go back"])
   click_all(tab, ["Hurry home", "Just listen", "Go home"])
   fold_up(tab)
-  expect tab.texts(css(".ending .sentence")) == [short_way]
+  expect listed(tab, at: :ending, only: ".sentence") == [short_way]
 }
 
 test "two tabs take turns at the same walk" {

@@ -1,21 +1,13 @@
 import random
 import test_tabs { BrowserTab, css, open_tab }
 import ./helpers {
-  Unmeasured, all_saved, click_all, long_way, long_way_link, open_evening, start_over, status_line,
-  store_shelf, store_walk,
+  Unmeasured, all_saved, click_all, listed, long_way, long_way_link, open_evening, start_over,
+  status_line, store_shelf, store_walk,
 }
 import ./matters { Matter }
 import ./sight { Layout }
 
 with test_tabs, Layout = Unmeasured {}
-
-fn sentences(tab: BrowserTab) -> List<Text> {
-  if not tab.is_visible("Evenings") { return [] }
-  tab.click("Evenings")
-  found = tab.texts(css("dialog .sentence"))
-  tab.click("Close")
-  found
-}
 
 // What a reload would list, found in another browser so as to disturb nothing.
 fn listed_after_reload(tab: BrowserTab, witness: BrowserTab) -> List<Text> {
@@ -23,13 +15,13 @@ fn listed_after_reload(tab: BrowserTab, witness: BrowserTab) -> List<Text> {
   store_walk(witness, walk, is_heard: false)
   store_shelf(witness, shelf, is_heard: false)
   witness.reload()
-  sentences(witness)
+  listed(witness, only: ".sentence")
 }
 
 fn leave(tab: BrowserTab) { tab.click(css(".way-back button")) }
 
 fn expect_the_truth(tab: BrowserTab, lasting: [Text]) {
-  shown = sentences(tab)
+  shown = listed(tab, only: ".sentence")
   expect lasting.filter(sentence => not shown.has(sentence)) == []
   for sentence in shown {
     is_kept = lasting.has(sentence)
@@ -51,7 +43,7 @@ test "whatever two tabs do as storage fills and empties, what's called kept is w
   (tabs, witness) = ([open_tab("/"), open_tab("/")], open_tab("/", browser: "witness"))
   for _ in 0..16 {
     tab = tabs[dice.below(2)]
-    before = sentences(tab)
+    before = listed(tab, only: ".sentence")
     var added: Text? = none
     match dice.below(10) {
       0..=2 => {
@@ -86,7 +78,7 @@ test "whatever two tabs do as storage fills and empties, what's called kept is w
 
     lasting = listed_after_reload(tab, witness)
     if added is some(sentence) {
-      expect sentences(tab)[0] == sentence and (is_full or lasting.has(sentence))
+      expect listed(tab, only: ".sentence")[0] == sentence and (is_full or lasting.has(sentence))
     }
 
     for each_tab in tabs { expect_the_truth(each_tab, lasting) }

@@ -111,10 +111,15 @@ pub const long_tally = "2 of 4 decisions, 8 passages"
 
 pub const long_way_link = "/#sent=v1002000000110110000000000000110000NMh"
 
-// Each sentence under "Evenings", followed by its tally and its mark if it has them.
-pub fn listed(tab: BrowserTab) -> List<Text> {
+pub type ListPlace = dialog | ending
+
+// Each sentence in the list, followed by its tally and its mark if it has them, or else `only` the
+// parts that a selector matches.
+pub fn listed(tab: BrowserTab, at: ListPlace = :dialog, only: Str = "*") -> List<Text> {
+  if at == :ending { return tab.texts(css(".ending li > {only}")) }
+  if not tab.is_visible("Evenings") { return [] }
   tab.click("Evenings")
-  texts = tab.texts(css("dialog li > *"))
+  texts = tab.texts(css("dialog li > {only}"))
   tab.click("Close")
   texts
 }

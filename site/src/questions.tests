@@ -120,7 +120,7 @@ test "whatever either question says will become of a walk is what becomes of it"
     words = question(tab)
     said.add(words)
     tab.click(accept)
-    kept = if tab.is_visible("Evenings") { listed(tab) } else { [] }
+    kept = listed(tab)
     if words == never_home or words == go_home_first {
       expect kept == [] and last_at_home is none
     } else {

@@ -26,11 +26,10 @@ fn earlier_save() -> Text {
     + `"}`
 }
 
-// Takes a walk like no other here, to read the list at its ending.
-fn listed_at_ending(tab: BrowserTab) -> List<Text> {
+// This walk is like no other here, so its ending lists every evening.
+fn end_another_walk(tab: BrowserTab) {
   click_all(tab, ["Hurry home", "Delete it, and write to her", "Go home"])
   fold_up(tab)
-  tab.texts(css(".ending li > *"))
 }
 
 test "an earlier version's walk carries on, and its sentences stay in order" {
@@ -40,14 +39,16 @@ test "an earlier version's walk carries on, and its sentences stay in order" {
   go_the_short_way(tab)
   start_over(tab)
   tab.reload()
-  expect listed_at_ending(tab) == [short_way, short_tally, long_way, "A newer one.", short_way]
+  end_another_walk(tab)
+  expect listed(tab, at: :ending) == [short_way, short_tally, long_way, "A newer one.", short_way]
 }
 
 test "an earlier version's walk is kept whole if it gets home again" {
   tab = open_tab_on(earlier_save())
   click_all(tab, ["Go home", "Go to the stile"])
   start_over(tab)
-  expect listed_at_ending(tab) == [long_way, "2 of 4 decisions, 9 passages", short_way]
+  end_another_walk(tab)
+  expect listed(tab, at: :ending) == [long_way, "2 of 4 decisions, 9 passages", short_way]
 }
 
 test "a tab that hasn't heard of another's evening doesn't erase it" {
@@ -58,7 +59,8 @@ test "a tab that hasn't heard of another's evening doesn't erase it" {
   shelf = stored_shelf(newer)
   store_shelf(stale, shelf, is_heard: false)
   start_over(stale)
-  expect listed_at_ending(stale) == [short_way, short_tally, long_way, long_tally]
+  end_another_walk(stale)
+  expect listed(stale, at: :ending) == [short_way, short_tally, long_way, long_tally]
 }
 
 test "an evening that there was no room to save is shelved once there is" {
@@ -69,7 +71,8 @@ test "an evening that there was no room to save is shelved once there is" {
   tab.set_storage_full(false)
   tab.click("got off the bus")
   tab.reload()
-  expect listed_at_ending(tab) == [short_way, short_tally]
+  end_another_walk(tab)
+  expect listed(tab, at: :ending) == [short_way, short_tally]
 }
 
 fn keep_both_ways(tab: BrowserTab) {
@@ -95,7 +98,8 @@ test "evenings outlast a saved walk that can't be read, and the reader is told" 
   store_walk(tab, spoiled, is_heard: is_heard)
   if not is_heard { tab.reload() }
   expect losses(tab) == [walk_lost] and tab.is_visible("walked home")
-  expect listed_at_ending(tab) == [long_way, long_tally, short_way, short_tally]
+  end_another_walk(tab)
+  expect listed(tab, at: :ending) == [long_way, long_tally, short_way, short_tally]
   expect stored_unreadable_walk(tab) == spoiled
   tab.click("Dismiss")
   expect losses(tab) == []
@@ -107,7 +111,9 @@ test "a tab that only finds its walk spoiled at the next click says so too" {
   spoiled = earlier_save().replace(`"position":0`, `"position":99`)
   store_walk(tab, spoiled, is_heard: false)
   tab.click("got off the bus")
-  expect losses(tab) == [walk_lost] and listed_at_ending(tab) == [long_way, short_way]
+  expect losses(tab) == [walk_lost]
+  end_another_walk(tab)
+  expect listed(tab, at: :ending) == [long_way, short_way]
 }
 
 test "an earlier version's sentences outlast its spoiled walk" {
@@ -115,7 +121,8 @@ test "an earlier version's sentences outlast its spoiled walk" {
   expect losses(tab) == [walk_lost]
   store_walk(tab, "nonsense")
   tab.reload()
-  expect listed_at_ending(tab) == [long_way, short_way]
+  end_another_walk(tab)
+  expect listed(tab, at: :ending) == [long_way, short_way]
 }
 
 test "an evening that can't be read costs only itself, and the reader is told once" {
@@ -131,11 +138,15 @@ test "an evening that can't be read costs only itself, and the reader is told on
   expect tab.is_visible("the old wooden shelter")
   tab.click("Dismiss")
   tab.reload()
-  expect losses(tab) == [] and listed_at_ending(tab) == [short_way, short_tally]
+  expect losses(tab) == []
+  end_another_walk(tab)
+  expect listed(tab, at: :ending) == [short_way, short_tally]
 
   tab.click("Walk it again")
   tab.reload()
-  expect losses(tab) == [] and listed_at_ending(tab).size == 4
+  expect losses(tab) == []
+  end_another_walk(tab)
+  expect listed(tab, at: :ending).size == 4
   expect stored_shelf(tab)?.contains("pick_pears") == true
 }
 
@@ -227,7 +238,8 @@ test "an evening that couldn't be saved opens, but only one that was saved is ca
   open_evening(tab, short_way)
   expect status_line(tab) == "This one is kept." and tab.is_visible("An evening you kept")
   tab.click("Start a walk")
-  expect listed_at_ending(tab) == [long_way, long_tally, "Not saved", short_way, short_tally]
+  end_another_walk(tab)
+  expect listed(tab, at: :ending) == [long_way, long_tally, "Not saved", short_way, short_tally]
   tab.reload()
   expect listed(tab) == [short_way, short_tally]
 }
