@@ -3,6 +3,8 @@ import json
 import page { Rect }
 import test_tabs { BrowserTab, css, open_blank_tab, wait }
 import ./journal { Journal }
+import ./matters { Matter }
+import ./outline { crossroads }
 import ./reading { Reading }
 import ./sight { Layout }
 
@@ -55,6 +57,18 @@ pub fn open_tab_after(steps: pure fn(edit Reading)) -> BrowserTab {
   var journal = Journal()
   journal.take_step(steps)
   open_tab_on(json.encode(journal))
+}
+
+// Every matter is being avoided, on the spot or at a bend.
+pub fn open_tab_avoiding_all(is_late: Bool = false) -> BrowserTab {
+  open_tab_after(reading => {
+    // Going down the lane, and not up it, passes nothing.
+    for matter in Matter.all.reversed() {
+      for passage in crossroads(matter, reading.walk).path() { reading.open(passage) }
+    }
+
+    if is_late { reading.walk_to(reading.walk.home()) }
+  })
 }
 
 pub fn click_all(tab: BrowserTab, labels: [Str]) {

@@ -1,13 +1,13 @@
 import ./samples { Moves, evening_after, evening_with_bends }
 
-const long_way = "v1002000000110110000000000000110000NMh"
+const long_way_code = "v1002000000110110000000000000110000NMh"
 
 // Links like these have been sent, so their meaning can't change.
 test "the long way's code holds its decisions, its bends and its passages" {
   evening = evening_after([
     :find(:neighbor), :hurry, :choose(:pick_pears), :find(:message), :choose(:listen),
   ])
-  expect encode(evening) == long_way and decode(long_way) == evening
+  expect encode(evening) == long_way_code and decode(long_way_code) == evening
   expect Topic.all.map(topic => topic.name).join(" ")
     == "tale bus driver shelter nest bag lane gate hinge neighbor letter bridge river heron dog "
       + "vigil allotments scarecrow plot card stile valley quarrel phone hill home door kitchen "
@@ -35,12 +35,12 @@ test "a changed code is refused, unless it's just what another evening would hav
 }
 
 test "a code that breaks a rule of the walk holds no evening" {
-  expect decode(long_way.replace("NM", "NdM")) is none       // The dog was never noticed.
-  expect decode(long_way.replace("v1002", "v1102")) is none  // Nor could she be decided.
-  expect decode(long_way.replace("v1002", "v0002")) is none  // Mrs. Okoro is left behind.
-  expect decode(long_way.replace("v1002", "v0002").replace("NM", "MM")) is none
-  expect decode(long_way.replace("v1002", "v1000").replace("NM", "NN")) is none  // So is Nell.
-  expect decode(long_way.replace("NM", "")) is none  // There's no hill to have opened.
+  expect decode(long_way_code.replace("NM", "NdM")) is none       // The dog was never noticed.
+  expect decode(long_way_code.replace("v1002", "v1102")) is none  // Nor could she be decided.
+  expect decode(long_way_code.replace("v1002", "v0002")) is none  // Mrs. Okoro is left behind.
+  expect decode(long_way_code.replace("v1002", "v0002").replace("NM", "MM")) is none
+  expect decode(long_way_code.replace("v1002", "v1000").replace("NM", "NN")) is none  // So is Nell.
+  expect decode(long_way_code.replace("NM", "")) is none  // There's no hill to have opened.
 }
 
 test "200 bends can be sent, and 201 can't" {

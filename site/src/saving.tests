@@ -1,16 +1,98 @@
-import test_tabs { BrowserTab, css, open_blank_tab, open_tab }
+import test_tabs { BrowserTab, css, open_blank_tab, open_tab, wait }
 import ./helpers {
-  Unmeasured, click_all, fold_up, go_the_long_way, go_the_short_way, listed, long_tally, long_way,
-  long_way_link, open_evening, open_tab_after, open_tab_on, short_tally, short_way, spoil_walk,
-  start_over, status_line, store_shelf, store_walk, stored_shelf, stored_unreadable_walk,
-  stored_walk, story,
+  Unmeasured, click_all, find_the_letter, fold_up, go_the_long_way, go_the_short_way, listed,
+  long_tally, long_way, long_way_link, open_evening, open_tab_after, open_tab_on,
+  save_behind_its_back, short_tally, short_way, spoil_walk, start_over, status_line, store_shelf,
+  store_walk, stored_shelf, stored_unreadable_walk, stored_walk, story,
 }
 import ./samples { evening_with_bends }
 import ./sight { Layout }
 
 with test_tabs, Layout = Unmeasured {}
 
-// The last version saved this after the short way, the long way, and then "got off the bus".
+test "a reload keeps the walk, its bends and what was open" {
+  tab = open_tab("/")
+  find_the_letter(tab)
+  click_all(tab, ["Hurry home", "Hold the ladder for her"])
+  before = story(tab)
+  tab.reload()
+  expect story(tab) == before and status_line(tab) == "You are at bend 1 of 2."
+  expect tab.count(css(".echo")) == 2
+}
+
+test "two tabs take turns at the same walk" {
+  (first, second) = (open_tab("/"), open_tab("/"))
+  first.click("Hurry home")
+  second.click("Hurry home")
+  first.click("Just listen")
+  expect story(first) == story(second) and status_line(second) == "You are at bend 2 of 2."
+  click_all(second, ["Start over", "Go back"])
+  expect first.is_visible("walked home") and first.count(css(".rewritten")) == 0
+}
+
+test "walking it again, in a tab that's out of date, doesn't erase a newer walk" {
+  (stale, newer) = (open_tab("/"), open_tab("/", browser: "elsewhere"))
+  go_the_short_way(stale)
+  fold_up(stale)
+  click_all(newer, ["Hurry home", "Just listen"])
+  save_behind_its_back(stale, newer)
+  stale.click("Walk it again")
+  expect story(stale) == story(newer)
+}
+
+test "whatever is clicked in a tab that's out of date, it only catches up" {
+  set_time_limit(2m)
+  clicks = each<List<Str>>(
+    ["Go to the green gate", "a neighbor"],
+    ["got off the bus", "got off the bus"],
+    ["Face Nell’s message", "Delete it, and write to her"],
+    ["Face Nell’s message"],
+    ["Walk on"],
+    ["Hurry home"],
+    ["Go to the stile"],
+    ["Walk on", "Start over", "Go back"],
+    ["Face Nell’s message", "Just listen", "Go home", "Fold the story"],
+  )
+
+  (stale, newer) = (open_tab("/"), open_tab("/", browser: "elsewhere"))
+  click_all(newer, ["got off the bus", "Hurry home", "Hurry home"])
+  newer.reload()
+  click_all(stale, clicks[..clicks.size - 1])
+  save_behind_its_back(stale, newer)
+  stale.click(clicks[clicks.size - 1])
+  wait(1s)
+  expect stored_walk(stale) == stored_walk(newer)
+  expect story(stale) == story(newer) and status_line(stale) == status_line(newer)
+  expect stale.count(css(".rewritten")) == 0
+}
+
+test "a saved walk with a bend for something never noticed is set aside" {
+  tab = open_tab("/")
+  tab.click("Hurry home")
+  spoil_walk(tab, `"bends":["message"]`, `"bends":["dog"]`)
+  tab.reload()
+  expect tab.is_visible("walked home")
+}
+
+test "the walk goes on when the browser can't save it" {
+  tab = open_tab("/")
+  tab.set_storage_full(true)
+  go_the_short_way(tab)
+  fold_up(tab)
+  expect story(tab) == short_way
+}
+
+test "the walk goes on when the browser stops saving it partway, or what's saved can't be read" {
+  tab = open_tab("/")
+  tab.click("got off the bus")
+  if each(true, false) { tab.set_storage_full(true) } else { store_walk(tab, "nonsense") }
+
+  go_the_short_way(tab)
+  fold_up(tab)
+  expect story(tab) == short_way
+}
+
+// An earlier version saved this after the short way, the long way, and then "got off the bus".
 fn earlier_save() -> Text {
   passages = `[{"topic":"lane"},{"topic":"gate"},{"topic":"neighbor"},{"topic":"letter"},`
     + `{"topic":"hill"},{"bend":0},{"bend":1},{"topic":"home"},{"topic":"bus"}]`

@@ -2,10 +2,9 @@
 import test_tabs { BrowserTab, css, open_tab, wait }
 import ./helpers {
   click_all, find_the_letter, fold_up, go_the_long_way, go_the_short_way, long_way_link,
-  open_tab_after, short_way, start_over,
+  open_tab_avoiding_all, short_way, start_over,
 }
 import ./matters { Matter }
-import ./outline { crossroads }
 
 with test_tabs
 
@@ -52,20 +51,6 @@ test "on a phone, an outcome is in sight above a bar that shows what's still avo
   expect is_in_sight(tab, ".outcome", height) and tab.is_visible("Face Nell’s message")
 }
 
-// Every matter is being avoided, on the spot or at a bend.
-fn open_tab_avoiding_all(is_late: Bool) -> BrowserTab {
-  tab = open_tab_after(reading => {
-    for matter in Matter.all.reversed() {
-      for passage in crossroads(matter, reading.walk).path() { reading.open(passage) }
-    }
-
-    if is_late { reading.walk_to(reading.walk.home()) }
-  })
-
-  tab.set_reduced_motion(true)
-  tab
-}
-
 // These have each of the layouts, and the last three are too small for some outcomes.
 const windows = [(1280, 800), (600, 600), (320, 568), (568, 320), (320, 420), (320, 256)]
 
@@ -73,7 +58,8 @@ test "after any choice, its outcome is in sight, or else its first line is at th
   set_time_limit(3m)
   (number, is_late) = (each(0..windows.size), each(false, true))
   (width, height) = windows[number]
-  tab = open_tab_avoiding_all(is_late)
+  tab = open_tab_avoiding_all(is_late: is_late)
+  tab.set_reduced_motion(true)
   tab.resize(width, height)
   for matter in Matter.all {
     tab.click("Face {matter.title}")
@@ -198,7 +184,7 @@ type Screen = walk | ending | evening
 
 // The walk and the evening have the tallest bars that they can.
 fn open_screen(screen: Screen) -> BrowserTab {
-  tab = if screen == :walk { open_tab_avoiding_all(is_late: false) } else { open_tab("/") }
+  tab = if screen == :walk { open_tab_avoiding_all() } else { open_tab("/") }
   match screen {
     :walk => tab.click("Hurry home")
     :ending => reach_the_second_ending(tab)
