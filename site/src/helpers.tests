@@ -88,6 +88,8 @@ pub fn story(tab: BrowserTab) -> Text { tab.texts(css(".story")).join("") }
 
 pub fn status_line(tab: BrowserTab) -> Text { tab.texts(css(".controls [role=status]")).join("") }
 
+pub fn question(tab: BrowserTab) -> Text { tab.texts(css("dialog p")).join("") }
+
 // From a small phone to a large monitor, either way up, and then a monitor that's zoomed to 400%.
 pub fn window_sizes() -> List<(Int, Int)> {
   sides: List<Int> = [320, 480, 568, 861, 1366, 2560]

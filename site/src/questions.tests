@@ -2,7 +2,7 @@ import json
 import random
 import test_tabs { BrowserTab, css, open_tab }
 import ./helpers {
-  Unmeasured, click_all, go_the_short_way, lane, listed, long_way_link, open_evening,
+  Unmeasured, click_all, go_the_short_way, lane, listed, long_way_link, open_evening, question,
   save_behind_its_back, short_tally, short_way, store_shelf, store_walk, story,
 }
 import ./evening { Evening }
@@ -20,8 +20,6 @@ const at_home = "Your walk goes into your evenings."
 
 const home_before =
   "Your walk goes into your evenings as it last stood at home. Anything since is forgotten."
-
-fn question(tab: BrowserTab) -> Text { tab.texts(css("dialog p")).join("") }
 
 fn decide_at_the_last_bend(tab: BrowserTab) {
   click_all(tab, ["walked home", "went a bend out of my way"])

@@ -1,7 +1,7 @@
 import test_tabs { BrowserTab, css, open_blank_tab, open_tab, wait }
 import ./helpers {
   Unmeasured, click_all, find_the_letter, fold_up, go_the_long_way, go_the_short_way, listed,
-  long_tally, long_way, long_way_link, open_evening, open_tab_after, open_tab_on,
+  long_tally, long_way, long_way_link, open_evening, open_tab_after, open_tab_on, question,
   save_behind_its_back, short_tally, short_way, spoil_walk, start_over, status_line, store_shelf,
   store_walk, stored_shelf, stored_unreadable_walk, stored_walk, story,
 }
@@ -133,6 +133,48 @@ test "an earlier version's walk is kept whole if it gets home again" {
   expect listed(tab, at: :ending) == [long_way, "2 of 4 decisions, 9 passages", short_way]
 }
 
+// The page saved these after the long way, starting over, the short way and the green gate.
+const walk_as_saved =
+  `{"reading":{"walk":{"noticed":["message"],"decisions":[["message","call"]],"bends":[],`
+    + `"position":1},"opened":[{"topic":"stile"},{"topic":"phone"},{"topic":"home"},`
+    + `{"topic":"lane"},{"topic":"gate"}],"seen":[{"topic":"stile"},{"topic":"phone"},`
+    + `{"topic":"home"},{"topic":"lane"},{"topic":"gate"}]},"last_at_home":{"reading":{"walk":`
+    + `{"noticed":["message"],"decisions":[["message","call"]],"bends":[],"position":5},`
+    + `"opened":[],"seen":[{"topic":"stile"},{"topic":"phone"},{"topic":"home"}]}},`
+    + `"finished":[],"evenings":[]}`
+
+const shelf_as_saved =
+  `{"evening":{"reading":{"walk":{"noticed":["message","neighbor"],"decisions":[["neighbor",`
+    + `"pick_pears"],["message","listen"]],"bends":["neighbor","message"],"position":7},`
+    + `"opened":[],"seen":[{"topic":"lane"},{"topic":"gate"},{"topic":"neighbor"},`
+    + `{"topic":"letter"},{"topic":"hill"},{"bend":0},{"bend":1},{"topic":"home"}]}}}`
+
+test "a walk and a list that readers have already saved still open" {
+  tab = open_tab_on(walk_as_saved)
+  store_shelf(tab, shelf_as_saved, is_heard: false)
+  tab.reload()
+  expect status_line(tab) == "You are at the green gate." and listed(tab) == [long_way, long_tally]
+  tab.click("Start over")
+  expect question(tab)
+    == "Your walk goes into your evenings as it last stood at home. Anything since is forgotten."
+  tab.click("Go back")
+  expect listed(tab) == [short_way, short_tally, long_way, long_tally]
+}
+
+test "the same steps still save the same text" {
+  tab = open_tab("/")
+  go_the_long_way(tab)
+  start_over(tab)
+  go_the_short_way(tab)
+  tab.click("Go to the green gate")
+  expect stored_walk(tab) == walk_as_saved and stored_shelf(tab) == shelf_as_saved
+}
+
+test "an evening that was saved as it waited for room is shelved when the page opens" {
+  tab = open_tab_on(walk_as_saved.replace(`"finished":[`, `"finished":[` + shelf_as_saved))
+  expect stored_walk(tab) == walk_as_saved and stored_shelf(tab) == shelf_as_saved
+}
+
 test "a tab that hasn't heard of another's evening doesn't erase it" {
   (stale, newer) = (open_tab("/"), open_tab("/", browser: "elsewhere"))
   go_the_long_way(newer)
@@ -230,6 +272,17 @@ test "an evening that can't be read costs only itself, and the reader is told on
   end_another_walk(tab)
   expect listed(tab, at: :ending).size == 4
   expect stored_shelf(tab)?.contains("pick_pears") == true
+}
+
+test "two evenings that can't be read are counted together, and the reader is told once" {
+  tab = open_tab("/")
+  keep_both_ways(tab)
+  store_shelf(tab, stored_shelf(tab)?.replace("position", "posit"))
+  tab.reload()
+  expect losses(tab) == ["2 saved evenings couldn’t be read."] and not tab.is_visible("Evenings")
+  tab.click("Dismiss")
+  tab.reload()
+  expect losses(tab) == []
 }
 
 test "the walk carries on if only the evening that it last had at home can't be read" {
@@ -340,6 +393,17 @@ test "a link's evening isn't called kept until there's room to keep it" {
   expect status_line(tab) == "This one is kept." and listed(tab) == [long_way, long_tally]
   tab.reload()
   expect listed(tab) == [long_way, long_tally]
+}
+
+test "after a reload, an evening that there was no room to keep is only one that was sent" {
+  tab = open_tab("/")
+  tab.set_storage_full(true)
+  tab.visit(long_way_link)
+  tab.click("Keep this evening")
+  expect tab.texts(css("h2")) == ["An unsaved evening"]
+  tab.reload()
+  expect tab.texts(css("h2")) == ["An evening sent to you"] and tab.is_visible("Keep this evening")
+  expect not tab.is_visible("Forget this evening") and not tab.is_visible("Evenings")
 }
 
 test "an unsaved evening can be kept after another tab has made room" {

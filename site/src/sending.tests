@@ -2,7 +2,7 @@ import test_tabs { BrowserTab, css, open_tab }
 import ./helpers {
   Unmeasured, all_saved, click_all, expect_to_read_the_long_way, fold_up, go_the_long_way,
   go_the_short_way, listed, long_tally, long_way, long_way_link, open_phrases, open_tab_after,
-  short_tally, short_way, start_over, status_line, story,
+  question, short_tally, short_way, start_over, status_line, story,
 }
 import ./samples { evening_with_bends }
 import ./sight { Layout }
@@ -28,6 +28,17 @@ fn open_visitor() -> BrowserTab {
 }
 
 const refusal = "This link doesn’t hold an evening."
+
+test "the ending copies its sentence and its link, and says which" {
+  tab = open_tab("/")
+  go_the_short_way(tab)
+  fold_up(tab)
+  expect status_line(tab) == "It is all still in there. Open any phrase to see."
+  tab.click("Copy the sentence")
+  expect tab.is_visible("The sentence is copied.") and not tab.is_visible("The link is copied.")
+  expect copy_a_link(tab) == "/#sent=v0001000000000000000000001001010000h"
+  expect tab.is_visible("The link is copied.")
+}
 
 test "a link opens its evening in another browser, whose list it only joins by being kept" {
   (sender, visitor) = (open_tab("/"), open_visitor())
@@ -84,6 +95,39 @@ test "a friend is offered a walk until they've opened something, even if it's cl
   expect tab.is_visible("Walk on from this evening?")
   tab.click("Keep my walk")
   expect all_saved(tab) == saved
+}
+
+test "a forgotten evening's link still opens, and walking on from it keeps it only at the end" {
+  tab = open_tab(long_way_link)
+  click_all(tab, ["Keep this evening", "Forget this evening"])
+  expect tab.is_visible("Forget this evening?")
+  expect question(tab) == "It will be gone from your list. A link to it will still open."
+  tab.press("escape")
+  expect tab.is_visible("An evening you kept") and listed(tab) == [long_way, long_tally]
+  click_all(tab, ["Forget this evening", "Forget it"])
+  expect not tab.is_visible("Evenings")
+
+  tab.visit(long_way_link)
+  expect tab.is_visible("An evening sent to you")
+  tab.click("Walk on from here")
+  expect tab.count(css("dialog")) == 0 and not tab.is_visible("Evenings")
+  tab.click("hurried up the lane")
+  expect open_phrases(tab) == [
+    "hurried up the lane",
+    "crept past a green gate",
+    "a neighbor I pretended not to see",
+    "a letter I went on not answering",
+  ]
+  start_over(tab)
+  expect listed(tab) == [long_way, long_tally]
+}
+
+test "an address that isn't a link shows the walk, and a link with no code is refused" {
+  tab = open_tab("/#hello")
+  expect story(tab) == story(open_tab("/")) and tab.is_visible("walked home")
+  expect status_line(tab) == "Choose any underlined words to linger on."
+  tab.visit("/#sent=")
+  expect tab.is_visible(refusal)
 }
 
 test "a link that's cut short, or has a bend for a dog who was never noticed, changes nothing" {

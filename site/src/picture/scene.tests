@@ -1,6 +1,7 @@
 import test_tabs { BrowserTab, css, open_tab, wait }
 import ../helpers {
-  Unmeasured, click_all, go_the_short_way, open_tab_after, status_line, window_sizes,
+  Unmeasured, click_all, find_the_letter, go_the_short_way, open_phrases, open_tab_after,
+  status_line, window_sizes,
 }
 import ../outline { Topic }
 import ../sight { Layout }
@@ -23,6 +24,15 @@ test "the walker goes to wherever the reader lingers" {
   expect tab.count(css(".walking")) == 1
   wait(4s)
   expect spot(tab, ".walker") == "250.0 632.0" and tab.count(css(".walking")) == 0
+}
+
+test "Enter and Space both press a landmark" {
+  tab = open_tab("/")
+  tab.press_in("Go to the mill bridge", "enter")
+  expect status_line(tab) == "You are on the mill bridge."
+  expect open_phrases(tab) == ["took the lane", "crossed the mill bridge"]
+  tab.press_in("Go to the house", "space")
+  expect status_line(tab) == "You hurried past Nell’s message, and the lane grew a bend."
 }
 
 test "hurrying bends the drawn lane and moves the house away, even in the middle of a stride" {
@@ -65,6 +75,23 @@ test "the picture shows what was decided at the gate" {
   expect tab.count(css(".pear")) == 2 and tab.count(css(".mended, .lit")) == 0
   tab.click("Say nothing, and mend the gate")
   expect tab.count(css(".pear")) == 7 and tab.count(css(".mended")) == 1
+}
+
+test "the cottage and the mill are lit only by the choices that lead there" {
+  tab = open_tab("/")
+  find_the_letter(tab)
+  tab.click("Ask about that morning")
+  expect tab.count(css("[aria-label='Go to the green gate'] .lit")) == 2
+  expect tab.count(css(".neighbor.down")) == 1
+  tab.click("Say nothing, and mend the gate")
+  expect tab.count(css(".lit")) == 0 and tab.count(css(".neighbor:not(.down)")) == 1
+
+  click_all(tab, ["crossed the mill bridge", "a black and white dog", "Face the dog"])
+  tab.click("Sit down and wait with her")
+  expect tab.count(css("[aria-label='Go to the mill bridge'] .lit")) == 1
+  expect tab.count(css(".at-the-mill .dog")) == 1
+  tab.click("Whistle, the way he did")
+  expect tab.count(css(".lit")) == 0
 }
 
 test "there is one dog, who is on the bridge, at the mill or with the walker" {
