@@ -1,5 +1,4 @@
 import json
-import random
 import test_tabs { BrowserTab, css, open_tab }
 import ./helpers {
   Unmeasured, click_all, go_the_short_way, lane, listed, long_way_link, open_evening, question,
@@ -7,9 +6,7 @@ import ./helpers {
 }
 import ./evening { Evening }
 import ./journal { Journal }
-import ./matters { Matter }
-import ./outline { Topic }
-import ./samples { Move, make_move }
+import ./samples { Move, few_moves, make_move }
 import ./sight { Layout }
 
 with test_tabs, Layout = Unmeasured {}
@@ -81,19 +78,11 @@ test "a yes ends nothing in a tab that hasn't heard that the walk has been home 
   expect question(stale) == home_before
 }
 
-// A walk that has begun, and its evening when it was last at home.
-fn draw_walk(seed: Int) -> (Journal, Evening?) {
-  var dice = random.new(seed), journal = Journal()
+// The walk after these moves, and its evening when it was last at home.
+fn journal_after(moves: [Move]) -> (Journal, Evening?) {
+  var journal = Journal()
   var last_at_home: Evening? = none
-  for _ in 0..=dice.below(6) {
-    move: Move = match dice.below(6) {
-      0 => :go_home(0)
-      1 => :hurry
-      2 => :find(Matter.all[dice.below(4)])
-      3 => :open(Topic.all[1 + dice.below(Topic.all.size - 1)])
-      else => :choose(Matter.message.choices()[dice.below(3)])
-    }
-
+  for move in moves {
     journal.take_step(reading => make_move(edit reading, move))
     if Evening.of(journal.reading) is some(evening) { last_at_home = evening }
   }
@@ -109,7 +98,7 @@ test "whatever either question says will become of a walk is what becomes of it"
   tab = open_tab(address)
   var said = Set<Text>()
   for seed in 0..40 {
-    (journal, last_at_home) = draw_walk(seed)
+    (journal, last_at_home) = journal_after(few_moves(seed))
     if journal.reading.seen.is_empty() { continue }
     store_walk(tab, json.encode(journal))
     store_shelf(tab, none)

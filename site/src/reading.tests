@@ -1,22 +1,6 @@
 import ./plain_sentence { plain_sentence }
-import ./samples { Moves, evening_after }
+import ./samples { Moves, Pick, Presses, evening_after, make_press, phrases }
 import ./telling { details, outcome, sentence, summary }
-
-type Few = Size where it < 64
-type Step = toggle(Few) | choose(Choice) | face(Matter) | walk_on | go_back(Few) | hurry | fold
-type Steps = List<Step> where it.size <= 30
-
-// The phrases that are on the page, in order.
-fn phrases(reading: Reading, within: Passage = :topic(:tale)) -> List<Passage> {
-  var found = List<Passage>()
-  for piece in details(within, reading.walk) {
-    :phrase(passage, _, _) = piece else continue
-    found.push(passage)
-    if reading.opened.has(passage) { found += phrases(reading, within: passage) }
-  }
-
-  found
-}
 
 fn page_text(reading: Reading) -> List<Text> {
   phrases(reading).map(passage => {
@@ -27,22 +11,6 @@ fn page_text(reading: Reading) -> List<Text> {
 fn full_text(passage: Passage, walk: Walk) -> Text {
   inside = details(passage, walk).map(piece => piece.text()).join("")
   "{summary(passage, walk)}: {inside}{outcome(passage, walk)}"
-}
-
-fn apply(edit reading: Reading, step: Step) {
-  match step {
-    :toggle(number) => {
-      shown = phrases(reading)
-      passage = shown[number % shown.size]
-      if reading.opened.has(passage) { reading.close(passage) } else { reading.open(passage) }
-    }
-    :choose(choice) => reading.choose(choice)
-    :face(matter) => reading.face(matter)
-    :walk_on => reading.walk_to(reading.walk.position + 1)
-    :go_back(stop) => reading.walk_to(stop % (reading.walk.position + 1))
-    :hurry => reading.walk_to(reading.walk.home())
-    :fold => reading.fold()
-  }
 }
 
 fn after_opening(topics: [Topic]) -> Reading {
@@ -98,9 +66,9 @@ test "requests from a stale tab do nothing" {
   expect reading == Reading()
 }
 
-test "after any reading, closing and reopening any passage restores the page" (steps: Steps) {
+test "after any reading, closing and reopening any passage restores the page" (presses: Presses) {
   var reading = after_opening([:lane, :gate, :neighbor])
-  for step in steps { apply(edit reading, step) }
+  for press in presses { make_press(edit reading, press) }
   before = page_text(reading)
   for passage in phrases(reading).filter(it => reading.opened.has(it)) {
     reading.close(passage)
@@ -110,12 +78,12 @@ test "after any reading, closing and reopening any passage restores the page" (s
 }
 
 test "a passage changes only by deciding or hurrying past something at or before it" (
-  steps: Steps,
+  presses: Presses,
 ) {
   var reading = after_opening([:lane, :bridge, :allotments, :plot, :dog, :gate, :neighbor])
-  for step in steps {
+  for press in presses {
     (was, shown) = (copy reading.walk, phrases(reading))
-    apply(edit reading, step)
+    make_press(edit reading, press)
     now = reading.walk
     touched = Matter.all.filter(matter => {
       was.decisions.get(matter) != now.decisions.get(matter)
@@ -129,11 +97,11 @@ test "a passage changes only by deciding or hurrying past something at or before
   }
 }
 
-test "the walker has noticed just what the reader has been shown" (steps: Steps) {
+test "the walker has noticed just what the reader has been shown" (presses: Presses) {
   var reading = after_opening([:lane, :allotments, :bridge, :gate])
   var shown = Set.of([Matter.message])
-  for step in steps {
-    apply(edit reading, step)
+  for press in presses {
+    make_press(edit reading, press)
     for passage in phrases(reading).filter(it => reading.opened.has(it)) {
       text = full_text(passage, reading.walk)
       if text.contains("Mrs. Okoro, seventy-nine") { shown.add(:neighbor) }
@@ -145,16 +113,15 @@ test "the walker has noticed just what the reader has been shown" (steps: Steps)
   }
 }
 
-type Pick = Size where it < 3
 data Picks { neighbor: Pick, dog: Pick, garden: Pick, message: Pick }
 
 test "from any reading, facing what's left leads home to one changed sentence" (
-  steps: Steps,
+  presses: Presses,
   picks: Picks,
   is_rethinking: Bool,
 ) {
   var reading = after_opening([:lane, :bridge, :dog])
-  for step in steps { apply(edit reading, step) }
+  for press in presses { make_press(edit reading, press) }
   for matter in Matter.all.sorted_by(it => reading.walk.stop_of(it)) {
     if reading.walk.decisions.has(matter) and not is_rethinking { continue }
     pick = [picks.neighbor, picks.dog, picks.garden, picks.message][Int(matter)]

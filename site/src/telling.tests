@@ -1,6 +1,7 @@
 import ./lines { Fact, Line }
 import ./matters { Choice, Matter }
 import ./outline { crossroads }
+import ./samples { Strides, make_stride }
 import ./story/cues { facts_in }
 
 // A walk on which the `late` matters were hurried past once, before the choices were made.
@@ -159,22 +160,10 @@ test "on every walk, the words tell just what was done, and each summary's are b
   for walk in every_walk() { reader.check_story(walk) }
 }
 
-type Move = go(u8) | hurry | notice(Matter) | decide(Choice)
-type Moves = List<Move> where it.size <= 40
-
-test "the words hold up when matters come round again and again, in any order" (moves: Moves) {
+test "the words hold up when matters come round again and again, in any order" (strides: Strides) {
   var walk = Walk(), reader = Reader {}
-  for move in moves {
-    match move {
-      :go(stop) => walk.go(Int(stop) % (walk.home() + 1))
-      :hurry => walk.go(walk.home())
-      :notice(matter) => {
-        walk.go(0)
-        walk.notice(matter)
-      }
-      :decide(choice) => if walk.noticed.has(choice.matter) { walk.decide(choice) }
-    }
-
+  for stride in strides {
+    make_stride(edit walk, stride)
     reader.check_story(walk)
   }
 }
