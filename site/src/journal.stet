@@ -1,4 +1,4 @@
-// What the browser saves of the walk in progress.
+// What the browser saves of the walk in progress, along with the evenings that wait for the shelf.
 import json { Json }
 import ./evening { Evening }
 import ./matters { Matter }
@@ -9,18 +9,21 @@ pub type Journal {
   pub readonly reading: Reading = Reading(),
   // A landmark, or something newly noticed, can take the walker away from home, with this evening.
   last_at_home: Evening? = none,
-  // An evening waits here until the shelf has been saved with it. The oldest is first.
-  finished: List<Entry> = [],
-  // An earlier version saved only sentences: those it kept, newest first, and this walk's own.
-  sentences: List<Text> = [],
+  // An ended walk's evening waits here until the shelf has been saved with it, and so does a link's
+  // that there was no room to keep. The oldest is first.
+  waiting_entries: List<Entry> = [],
+  // An earlier version saved only sentences: its list, newest first, and this walk's own.
+  waiting_sentences: List<Text> = [],
   left_home_with: Text? = none,
 }
   // Nothing is dropped while it waits for the shelf, whatever the method.
-  claim every method except [hand_over] {
-    every entry in (old self).unshelved() { @unshelved().has(entry) }
+  claim every method except [remove_waiting] {
+    every entry in (old self).waiting() { @waiting().has(entry) }
   }
 
-pub Journal is Json { sentences as "evenings" }
+pub Journal is Json {
+  waiting_entries as "finished", waiting_sentences as "evenings"
+}
 
 pub fn Journal.new() -> Journal { Journal {} }
 
@@ -34,8 +37,8 @@ pub fn rescue(text: Str) -> (Journal, Loss) {
   var journal = Journal {
     reading: reading else Reading(),
     last_at_home: legible<Evening>(saved, "last_at_home"),
-    finished: legible_items<Entry>(saved, "finished"),
-    sentences: legible_items<Text>(saved, "evenings"),
+    waiting_entries: legible_items<Entry>(saved, "finished"),
+    waiting_sentences: legible_items<Text>(saved, "evenings"),
     left_home_with: legible<Text>(saved, "left_home_with"),
   }
 
@@ -54,23 +57,23 @@ fn legible_items<T: Json + Owned>(saved: Map<Text, json.RawJson>, name: Str) -> 
 }
 
 // What's still to go on the shelf, oldest first.
-pub fn Journal.unshelved(self) -> List<Entry> {
-  @sentences.reversed().map(sentence => Entry.sentence(sentence)) + @finished
+pub fn Journal.waiting(self) -> List<Entry> {
+  @waiting_sentences.reversed().map(sentence => Entry.sentence(sentence)) + @waiting_entries
 }
 
-pub fn Journal.set_aside(edit self, entry: Entry) {
+pub fn Journal.add_waiting(edit self, entry: Entry) {
   claim identical(@reading, old @reading) and @homecoming() == (old self).homecoming()
-  claim @unshelved().last() == entry
+  claim @waiting().last() == entry
 
-  if @finished.last() != entry { @finished.push(entry) }
+  if @waiting_entries.last() != entry { @waiting_entries.push(entry) }
 }
 
-pub fn Journal.hand_over(edit self, shelved: [Entry]) {
+pub fn Journal.remove_waiting(edit self, entries: [Entry]) {
   claim identical(@reading, old @reading) and @homecoming() == (old self).homecoming()
-  claim every entry in (old self).unshelved() { shelved.has(entry) or @unshelved().has(entry) }
+  claim every entry in (old self).waiting() { entries.has(entry) or @waiting().has(entry) }
 
-  @sentences.retain(sentence => not shelved.has(:sentence(sentence)))
-  @finished.retain(entry => not shelved.has(entry))
+  @waiting_sentences.retain(sentence => not entries.has(:sentence(sentence)))
+  @waiting_entries.retain(entry => not entries.has(entry))
 }
 
 // The walk as it was when the walker was last at home, if they ever were.
@@ -94,12 +97,12 @@ pub fn Journal.fate(self) -> Fate {
 spec fn meets_its_fate(before: Journal, after: Journal) -> Bool {
   match before.fate() {
     :lost | :lost_short_of_home =>
-      before.homecoming() is none and after.unshelved() == before.unshelved()
+      before.homecoming() is none and after.waiting() == before.waiting()
     :kept => Evening.of(before.reading) is some(tonight)
-      and after.unshelved().last() == Entry.evening(tonight)
+      and after.waiting().last() == Entry.evening(tonight)
     :kept_as_last_at_home => not before.reading.walk.is_home()
       and before.homecoming() is some(latest)
-      and after.unshelved().last() == latest
+      and after.waiting().last() == latest
   }
 }
 
@@ -116,10 +119,10 @@ pub fn Journal.take_step(edit self, step: pure fn(edit Reading)) {
 
 // A walk that got home leaves its evening behind.
 pub fn Journal.start_over(edit self) {
-  claim if (old self).homecoming() is some(latest) { @unshelved().last() == latest }
+  claim if (old self).homecoming() is some(latest) { @waiting().last() == latest }
   claim meets_its_fate(old self, self)
 
-  if @homecoming() is some(latest) { @finished.push(latest) }
+  if @homecoming() is some(latest) { @waiting_entries.push(latest) }
   @reading = Reading()
   @last_at_home = none
   @left_home_with = none
@@ -127,7 +130,7 @@ pub fn Journal.start_over(edit self) {
 
 // The copy is folded as a finished walk is, so what's inside each phrase is ready to be read.
 pub fn Journal.walk_on_from(edit self, evening: Evening) {
-  claim if (old self).homecoming() is some(latest) { @unshelved().last() == latest }
+  claim if (old self).homecoming() is some(latest) { @waiting().last() == latest }
   claim meets_its_fate(old self, self)
   claim identical(@reading.walk, evening.reading.walk) and @reading.is_folded()
   claim identical(@reading.seen, evening.reading.seen)

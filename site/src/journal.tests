@@ -6,9 +6,9 @@ import ./telling { sentence }
 
 fn end_walk(edit journal: Journal, edit shelf: Shelf) {
   journal.start_over()
-  waiting = journal.unshelved()
-  for entry in waiting { shelf.keep(entry) }
-  journal.hand_over(waiting)
+  waiting = journal.waiting()
+  for entry in waiting { shelf.add(entry) }
+  journal.remove_waiting(waiting)
 }
 
 fn sentences_on(shelf: Shelf) -> List<Text> {

@@ -145,14 +145,18 @@ pub fn decode(code: Str) -> Evening? {
 }
 
 // An address ends with "#kept=CODE" if it was opened from the list, and "#sent=CODE" in a link.
-pub type Source = kept | sent
+pub table Source | word: Str {
+  list           | "kept"
+  link           | "sent"
+}
+
 pub data Address { source: Source, evening: Evening? }
 
 // This is none for a fragment that isn't even the start of either.
 pub fn parse(fragment: Str) -> Address? {
   if fragment.is_empty() { return none }
   for source in Source.all {
-    mark = "{source.name}="
+    mark = "{source.word}="
     if fragment.strip_prefix(mark) is some(code) {
       return Address { source, evening: decode(code) }
     }

@@ -27,10 +27,10 @@ live dismissed = storage.slot("the-long-way-home-dismissed", Dismissed {})
 pub live in_progress = @saved_walk.value.reading
 pub live fate = @saved_walk.value.fate()
 
-live waiting = @saved_walk.value.unshelved()
+live waiting = @saved_walk.value.waiting()
 
 // The reader's list has the evenings that are waiting for room, as well as those that are saved.
-pub live listed = @saved_shelf.value.with_kept(@waiting).entries
+pub live listed = @saved_shelf.value.with_added(@waiting).entries
 
 // An earlier version's sentence isn't among these, since that version saved it.
 pub live unsaved =
@@ -88,8 +88,8 @@ pub fn change_walk(change: pure fn(edit Journal)) -> Bool {
 // The journal only lets go of an evening once the shelf is saved, so full storage can't lose one.
 fn shelve() {
   entries = copy @waiting
-  if not entries.is_empty() and change_shelf(shelf => shelf = shelf.with_kept(entries)) {
-    @saved_walk.change(journal => journal.hand_over(entries))
+  if not entries.is_empty() and change_shelf(shelf => shelf = shelf.with_added(entries)) {
+    @saved_walk.change(journal => journal.remove_waiting(entries))
   }
 }
 
@@ -108,17 +108,17 @@ pub fn keep(evening: Evening) {
   catch_up()
   shelve()
   entry = Entry.evening(copy evening)
-  if not change_shelf(shelf => shelf.keep(entry)) {
-    @saved_walk.change(journal => journal.set_aside(entry))
+  if not change_shelf(shelf => shelf.add(entry)) {
+    @saved_walk.change(journal => journal.add_waiting(entry))
   } else if @waiting.has(entry) {
-    @saved_walk.change(journal => journal.hand_over([entry]))
+    @saved_walk.change(journal => journal.remove_waiting([entry]))
   }
 }
 
 // If storage is full, it may be waiting in the journal too, and would come back from there.
 pub fn forget(evening: Evening) {
   catch_up()
-  @saved_walk.change(journal => journal.hand_over([:evening(copy evening)]))
+  @saved_walk.change(journal => journal.remove_waiting([:evening(copy evening)]))
   _ = change_shelf(shelf => shelf.forget(evening))
   shelve()
 }

@@ -3,7 +3,7 @@ import browser
 import icons { Icon }
 import widgets/toasts
 import ./evening { Evening }
-import ./link
+import ./link { Source }
 
 pub view CopyLink(evening: Evening) {
   <button on.click={copy_link(evening)}><Icon name={icons.link}/>"Copy a link"</button>
@@ -14,7 +14,7 @@ action copy_link(evening: Evening) {
 
   if not link.can_send(evening) {
     toasts.show("This evening is too long to send.", kind: :warning)
-  } else if await Clipboard.write("{window.origin}/#sent={link.encode(evening)}") {
+  } else if await Clipboard.write("{window.origin}/#{Source.link.word}={link.encode(evening)}") {
     toasts.show("The link is copied.")
   } else {
     toasts.show("This browser wouldn’t copy it.", kind: :error)

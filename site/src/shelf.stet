@@ -1,13 +1,13 @@
-// The evenings that have been kept. They're saved apart from the walk in progress, one to a line,
-// so that damage to the walk or to one evening reaches no other.
+// A list of evenings. It's saved apart from the walk in progress, with one evening to a line, so
+// that damage to the walk or to one evening reaches no other.
 import json { Json }
 import ./evening { Evening }
 
-// An earlier version kept only the sentence.
+// An earlier version saved only the sentence.
 pub type Entry = evening(Evening) | sentence(Text)
 pub Entry is Json
 
-pub fn Entry.holds(self, evening: Evening) -> Bool { self is :evening(kept) and kept == evening }
+pub fn Entry.holds(self, evening: Evening) -> Bool { self is :evening(held) and held == evening }
 
 pub type Shelf {
   pub readonly entries: List<Entry>,
@@ -25,14 +25,14 @@ pub Shelf is Json
 pub fn Shelf.new() -> Shelf { Shelf { entries: [], unreadable: [] } }
 
 // The newest comes first, and a repeat moves to the top.
-pub fn Shelf.keep(edit self, entry: Entry) {
+pub fn Shelf.add(edit self, entry: Entry) {
   claim @entries == [entry] + (old @entries).filter(other => other != entry)
 
   @entries = [entry] + @entries.filter(other => other != entry)
 }
 
-// The shelf as it would be with each of these kept in turn.
-pub fn Shelf.with_kept(self, entries: [Entry]) -> Shelf {
+// The shelf as it would be with each of these added in turn.
+pub fn Shelf.with_added(self, entries: [Entry]) -> Shelf {
   claim every entry in @entries { result.entries.has(entry) }
   tested claim every entry in entries { result.entries.has(entry) }
   tested claim every entry in result.entries { @entries.has(entry) or entries.has(entry) }
@@ -42,7 +42,7 @@ pub fn Shelf.with_kept(self, entries: [Entry]) -> Shelf {
   for entry in entries {
     invariant every other in @entries { shelf.entries.has(other) }
 
-    shelf.keep(entry)
+    shelf.add(entry)
   }
 
   shelf

@@ -2,8 +2,8 @@ import ./samples { Moves, evening_after }
 
 fn shelf_of(walks: [Moves]) -> Shelf {
   var shelf = Shelf()
-  shelf.keep(:sentence("An earlier\none."))
-  for moves in walks { shelf.keep(:evening(evening_after(moves))) }
+  shelf.add(:sentence("An earlier\none."))
+  for moves in walks { shelf.add(:evening(evening_after(moves))) }
   shelf
 }
 

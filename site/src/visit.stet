@@ -1,7 +1,7 @@
 // The evening that's being read, which the page's address holds. Nothing here saves anything.
 import router
 import ./evening { Evening }
-import ./link
+import ./link { Source }
 import ./outline { Passage }
 import ./reading { Reading }
 import ./saving
@@ -20,7 +20,7 @@ fn is_among(entries: [Entry]) -> Bool {
 }
 
 // An evening that's opened from the list isn't sent anywhere, so it can be of any length.
-pub live is_from_list = @is_listed and @address?.source == :kept
+pub live is_from_list = @is_listed and @address?.source == :list
 pub live is_called_kept = @is_from_list and not @is_unsaved
 
 pub live evening: Evening? = match @address?.evening {
@@ -46,7 +46,7 @@ pub fn open(evening: Evening) {
 
 pub fn mark_as_listed(evening: Evening) { router.replace(address_of(evening)) }
 
-fn address_of(evening: Evening) -> Href { "#kept={link.encode(evening)}" }
+fn address_of(evening: Evening) -> Href { "#{Source.list.word}={link.encode(evening)}" }
 
 // Going back restores the reader's place, but after a link it could lead to another link.
 pub fn leave() {

@@ -47,7 +47,7 @@ pub fn what_is_read_at_home_is_kept(before: Journal, passage: Passage, stop: Int
   prove every other in read.seen { after.reading.seen.has(other) }
   spec last = after.reading
   after.start_over()
-  some(:evening(kept)) = after.unshelved().last() else return false
+  some(:evening(kept)) = after.waiting().last() else return false
 
   // The evening is the latest of the three readings that was at home.
   prove if last.walk.is_home() { kept.reading.seen == last.seen }
