@@ -3,7 +3,7 @@ import browser
 import icons { Icon }
 import ./link
 import ./matters { Matter }
-import ./saving
+import ./saved_journal
 import ./session
 import ./story/hill { count_bends }
 import ./visit
@@ -57,7 +57,7 @@ pub view Controls() {
 
 // The way back is kept clear of where "Hurry home" will be, or a double click would bend the lane.
 pub view VisitControls() {
-  live has_walk = not saving.in_progress.seen.is_empty()
+  live has_walk = not saved_journal.reading.seen.is_empty()
 
   <footer class="controls">
     <div class="moves way-back">

@@ -27,35 +27,6 @@ pub Journal is Json {
 
 pub fn Journal.new() -> Journal { Journal {} }
 
-pub type Loss = walk | evening
-
-// All that's still legible in a journal that can't be read whole, and what was lost. A walk that's
-// lost ends as if it had been started over.
-pub fn rescue(text: Str) -> (Journal, Loss) {
-  saved = json.try_decode<Map<Text, json.RawJson>>(text) else return (Journal(), :walk)
-  reading = legible<Reading>(saved, "reading")
-  var journal = Journal {
-    reading: reading else Reading(),
-    last_at_home: legible<Evening>(saved, "last_at_home"),
-    waiting_entries: legible_items<Entry>(saved, "finished"),
-    waiting_sentences: legible_items<Text>(saved, "evenings"),
-    left_home_with: legible<Text>(saved, "left_home_with"),
-  }
-
-  if reading is not none { return (journal, :evening) }
-  journal.start_over()
-  (journal, :walk)
-}
-
-fn legible<T: Json + Owned>(saved: Map<Text, json.RawJson>, name: Str) -> T? {
-  json.try_decode<T>((try saved.get(name)).text())
-}
-
-fn legible_items<T: Json + Owned>(saved: Map<Text, json.RawJson>, name: Str) -> List<T> {
-  items = legible<List<json.RawJson>>(saved, name) else return []
-  items.filter_map(item => json.try_decode<T>(item.text()))
-}
-
 // What's still to go on the shelf, oldest first.
 pub fn Journal.waiting(self) -> List<Entry> {
   @waiting_sentences.reversed().map(sentence => Entry.sentence(sentence)) + @waiting_entries
@@ -138,4 +109,33 @@ pub fn Journal.walk_on_from(edit self, evening: Evening) {
   @start_over()
   @reading = evening.reading.with_open(evening.reading.seen)
   @reading.fold()
+}
+
+pub type Loss = walk | evening
+
+// All that's still legible in a journal that can't be read whole, and what was lost. A walk that's
+// lost ends as if it had been started over.
+pub fn rescue(text: Str) -> (Journal, Loss) {
+  saved = json.try_decode<Map<Text, json.RawJson>>(text) else return (Journal(), :walk)
+  reading = legible<Reading>(saved, "reading")
+  var journal = Journal {
+    reading: reading else Reading(),
+    last_at_home: legible<Evening>(saved, "last_at_home"),
+    waiting_entries: legible_items<Entry>(saved, "finished"),
+    waiting_sentences: legible_items<Text>(saved, "evenings"),
+    left_home_with: legible<Text>(saved, "left_home_with"),
+  }
+
+  if reading is not none { return (journal, :evening) }
+  journal.start_over()
+  (journal, :walk)
+}
+
+fn legible<T: Json + Owned>(saved: Map<Text, json.RawJson>, name: Str) -> T? {
+  json.try_decode<T>((try saved.get(name)).text())
+}
+
+fn legible_items<T: Json + Owned>(saved: Map<Text, json.RawJson>, name: Str) -> List<T> {
+  items = legible<List<json.RawJson>>(saved, name) else return []
+  items.filter_map(item => json.try_decode<T>(item.text()))
 }

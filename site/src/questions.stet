@@ -2,7 +2,7 @@
 import widgets/dialog
 import ./evening { Evening }
 import ./journal { Fate }
-import ./saving
+import ./saved_journal
 import ./session
 
 fn warning(fate: Fate) -> Text {
@@ -21,7 +21,7 @@ pub action confirm_start_over() {
 
   if await dialog.confirm(
     "Go back to the bus stop?",
-    detail: warning(saving.fate),
+    detail: warning(saved_journal.fate),
     accept: "Go back",
     decline: "Keep walking",
   ) {
@@ -32,10 +32,10 @@ pub action confirm_start_over() {
 pub action confirm_walk_on(evening: Evening) {
   skip if running
 
-  if saving.in_progress.seen.is_empty()
+  if saved_journal.reading.seen.is_empty()
       or await dialog.confirm(
         "Walk on from this evening?",
-        detail: warning(saving.fate),
+        detail: warning(saved_journal.fate),
         accept: "Replace my walk",
         decline: "Keep my walk",
       ) {
@@ -45,7 +45,7 @@ pub action confirm_walk_on(evening: Evening) {
 
 // Another tab's step can make a question untrue while it's open.
 task withdraw {
-  restart on saving.fate
+  restart on saved_journal.fate
 
   confirm_start_over.stop()
   confirm_walk_on.stop()

@@ -294,6 +294,13 @@ test "the walk carries on if only the evening that it last had at home can't be 
   expect tab.is_visible("called my sister") and tab.is_visible("the old wooden shelter")
 }
 
+test "an evening that's lost from the list and one that's lost from the walk are counted together" {
+  tab = open_tab_on(walk_as_saved)
+  store_shelf(tab, "nonsense")
+  spoil_walk(tab, `"position":5`, `"position":4`)
+  expect losses(tab) == ["2 saved evenings couldn’t be read."]
+}
+
 test "a new walk goes on after a spoiled one is dismissed, even if it can't be saved" {
   tab = open_blank_tab()
   spoiled = each<Text>("nonsense", earlier_save().replace(`"position":0`, `"position":99`))

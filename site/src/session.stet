@@ -3,6 +3,7 @@ import ./evening { Evening }
 import ./matters { Choice, Matter }
 import ./outline { Passage, crossroads, passage_at }
 import ./reading { Reading }
+import ./saved_journal
 import ./saving
 import ./sight
 import ./visit
@@ -12,7 +13,7 @@ import ./walk { Walk }
 pub type News = nothing | hurried_past(List<Matter>) | decided
 
 // What the page shows: an evening while one is being read, and otherwise the walk in progress.
-pub live reading = if visit.is_on { visit.reading } else { saving.in_progress }
+pub live reading = if visit.is_on { visit.reading } else { saved_journal.reading }
 pub live walk = @reading.walk
 pub live is_ended = not visit.is_on and @walk.is_home() and @reading.is_folded()
 pub var news = News.nothing
