@@ -1,5 +1,6 @@
 @import "stet/look";
 @import "./paints.css";
+@import "./scrolling.css";
 
 @palette { color: #a4482a; gray: warm }
 
@@ -14,7 +15,6 @@
   --rule: light-dark(#dfd1b6, #3c3d4f);
   --rust: light-dark(#a4482a, #f0a875);
   --gold: light-dark(#f8dd8f, #5c4a1e);
-  scroll-behavior: smooth;
 }
 
 body {
@@ -115,8 +115,6 @@ h1 {
 @media (max-width: 860px) and (orientation: portrait), (max-width: 479px) {
   :root {
     --strip: 27dvh;
-    /* Whatever is scrolled to, or gets the focus, has to clear the strip. */
-    scroll-padding-top: calc(var(--strip) + 0.5rem);
   }
 
   /* While the story is one short sentence, there's room to see all the way home. */
@@ -149,11 +147,6 @@ h1 {
     min-height: 3rem;
   }
 }
-
-/* On a phone, this is enough room for the bar, which grows with what's being avoided. */
-:root { --bar: 7rem }
-:root:has(.avoided) { --bar: 9rem }
-:root:has(.avoided button:nth-of-type(3)) { --bar: 11.5rem }
 
 @media (prefers-reduced-motion: reduce) {
   *, ::before, ::after {

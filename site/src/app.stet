@@ -21,7 +21,7 @@ with Layout = Measured {}
 claim before Shelf.forget { dialog.confirm returned true }
 
 view Page() {
-  <div class="page" class.visiting={visit.is_on} on.focusin={sight.follow_focus()}>
+  <div class="page" class.visiting={visit.is_on} on.focusin={sight.after_focus()}>
     <main>
       <header>
         <h1>"The Long Way Home"</h1>

@@ -40,11 +40,6 @@
   }
 }
 
-/* A passage that's scrolled to has some of the story above it, and clears the bar below. */
-.passage {
-  scroll-margin: 4rem 0 10.5rem;
-}
-
 .phrase {
   cursor: pointer;
   border-radius: 0.15em;
@@ -179,10 +174,6 @@
   .fold {
     font-size: 1.06rem;
     line-height: 1.45;
-  }
-
-  .passage {
-    scroll-margin: 0 0 var(--bar);
   }
 
   .choices button {

@@ -2,6 +2,7 @@
 import ./matters { Matter }
 import ./outline { Passage, crossroads }
 import ./session
+import ./sight { fold_id, outcome_id, passage_id }
 import ./telling { Piece }
 import ./visit
 
@@ -42,7 +43,7 @@ view Details(passage: Passage) {
       </span>
       :phrase(inner, words, punctuation) => {
         // A phrase is scrolled to along with its details, or they could push it under the picture.
-        <span class="passage" id={session.passage_id(inner)}>
+        <span class="passage" id={passage_id(inner)}>
           <Phrase passage={inner} words={words} is_new={is_new}/>
           {punctuation}
           if session.reading.opened.has(inner) { <Fold passage={inner}/> }
@@ -69,7 +70,7 @@ view Phrase(passage: Passage, words: Str, is_new: Bool) {
 }
 
 view Fold(passage: Passage) {
-  <div class="fold" id={session.fold_id(passage)}>
+  <div class="fold" id={fold_id(passage)}>
     <div class="details">
       <Details passage={passage}/>
       for matter in Matter.all {
@@ -85,7 +86,7 @@ view Outcome(passage: Passage) {
   live changes = rewritten_outcome(passage)
 
   if not @outcome.is_empty() {
-    <p class="outcome" id={session.outcome_id(passage)} tabindex="-1" key={@outcome}>
+    <p class="outcome" id={outcome_id(passage)} tabindex="-1" key={@outcome}>
       for line in telling.outcome_lines(passage, session.walk) {
         <span class.rewritten={@changes.has(line)}>"{line} "</span>
       }
@@ -118,7 +119,7 @@ view Choices(matter: Matter) {
 fn piece_key(index: Int, piece: Piece) -> Text {
   match piece {
     :words(words) => "{index} {words}"
-    :phrase(passage, _, _) => "{session.fold_id(passage)}"
+    :phrase(passage, _, _) => "{fold_id(passage)}"
   }
 }
 

@@ -27,7 +27,7 @@ task set_the_walk_aside {
 
   interrupt()
   Window.focus("sheet")
-  Window.scroll("html", 0, 0)
+  sight.after_visit_begins()
 }
 
 pub fn toggle(passage: Passage) {
@@ -38,26 +38,24 @@ pub fn toggle(passage: Passage) {
     take_step(reading => if was_open { reading.close(passage) } else { reading.open(passage) })
   }
 
-  if not was_open { Window.scroll_into_view(passage_id(passage)) }
-  sight.show_focused_passage()
+  sight.after_toggle(passage, has_opened: not was_open)
 }
 
 pub fn choose(choice: Choice) {
   if visit.is_on { return }
   take_step(reading => reading.choose(choice))
-  passage = crossroads(choice.matter, @walk)
-  sight.show_outcome(outcome_id(passage), passage_id(passage))
+  sight.after_choice(crossroads(choice.matter, @walk))
 }
 
 pub fn walk_to(stop: Int) {
   if visit.is_on { return }
   take_step(reading => reading.walk_to(stop))
-  Window.scroll_into_view(passage_id(passage_at(@walk.position, @walk)))
+  sight.after_walk(passage_at(@walk.position, @walk))
 }
 
 pub fn face(matter: Matter) {
   take_step(reading => reading.face(matter))
-  Window.scroll_into_view(passage_id(crossroads(matter, @walk)))
+  sight.after_walk(crossroads(matter, @walk))
 }
 
 // The passages shut on the page first, and any other step in that time calls the folding off.
@@ -104,14 +102,3 @@ fn what_changed(before: Walk, after: Walk) -> News {
   if after.bends.size > before.bends.size { return :hurried_past(after.bends[before.bends.size..]) }
   if after.decisions != before.decisions { :decided } else { :nothing }
 }
-
-pub fn fold_id(passage: Passage) -> HtmlName {
-  match passage {
-    :topic(topic) => "fold-{topic.name}"
-    :bend(number) => "fold-bend-{number}"
-  }
-}
-
-pub fn passage_id(passage: Passage) -> HtmlName { "phrase-and-{fold_id(passage)}" }
-
-pub fn outcome_id(passage: Passage) -> HtmlName { "outcome-in-{fold_id(passage)}" }

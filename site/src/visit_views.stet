@@ -47,7 +47,7 @@ pub view Visit() {
 fn keep(evening: Evening) {
   saving.keep(evening)
   visit.mark_as_listed(evening)
-  sight.show_focus()  // The bar grows if it has to say that the evening isn't saved.
+  sight.after_bar_grows()  // It does if it has to say that the evening isn't saved.
 }
 
 action confirm_forget(evening: Evening) {
