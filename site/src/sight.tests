@@ -8,20 +8,19 @@ import ./matters { Matter }
 
 with test_tabs
 
-// The top and bottom of the part of the window where nothing covers the story.
-fn clear_part(tab: BrowserTab, height: Int) -> (F64, F64) {
+// What's too tall to be shown whole can still have its first line at the top.
+type InSight = whole | from_its_top | covered
+
+// The story has the part of the window between the picture and the bar, and the bar has the rest.
+fn in_sight(tab: BrowserTab, selector: Str, height: Int) -> InSight {
   (picture, bar) = (tab.bounding_box(css(".picture")), tab.bounding_box(css(".controls")))
-  (if bar.x < 1.0 { picture.y + picture.height } else { 0.0 }, min(bar.y, F64(height)))
-}
-
-fn is_in_sight(tab: BrowserTab, selector: Str, height: Int) -> Bool {
-  (box, (top, bottom)) = (tab.bounding_box(css(selector)), clear_part(tab, height))
-  top <= box.y and box.y + box.height <= bottom
-}
-
-fn shows_all_that_fits(tab: BrowserTab, selector: Str, height: Int) -> Bool {
-  (box, (top, bottom)) = (tab.bounding_box(css(selector)), clear_part(tab, height))
-  top <= box.y and (box.y + box.height <= bottom or box.y < top + 2.0)
+  is_on_bar = tab.count(css(".controls {selector}")) > 0
+  top = if bar.x < 1.0 { picture.y + picture.height } else { 0.0 }
+  bottom = if is_on_bar { F64(height) } else { min(bar.y, F64(height)) }
+  box = tab.bounding_box(css(selector))
+  if box.y < top { return :covered }
+  if box.y + box.height <= bottom { return :whole }
+  if box.y < top + 2.0 { :from_its_top } else { :covered }
 }
 
 test "on a small phone, all of the call is in sight, and then all of a change of mind" {
@@ -36,7 +35,7 @@ test "on a small phone, all of the call is in sight, and then all of a change of
   ] {
     tab.click(label)
     wait(1s)
-    expect tab.has_text(css(".outcome"), last_words) and is_in_sight(tab, ".outcome", height)
+    expect tab.has_text(css(".outcome"), last_words) and in_sight(tab, ".outcome", height) == :whole
   }
 }
 
@@ -48,7 +47,7 @@ test "on a phone, an outcome is in sight above a bar that shows what's still avo
   find_the_letter(tab)
   tab.click("Hold the ladder for her")
   wait(1s)
-  expect is_in_sight(tab, ".outcome", height) and tab.is_visible("Face Nell’s message")
+  expect in_sight(tab, ".outcome", height) == :whole and tab.is_visible("Face Nell’s message")
 }
 
 // These have each of the layouts, and the last three are too small for some outcomes.
@@ -71,13 +70,14 @@ test "after any choice, its outcome is in sight, or else its first line is at th
       tab.scroll_by(css("html"), 0.0, [0.0, 400.0, -400.0][(pick + number) % 3])
       tab.press("enter")
       wait(50ms)
-      expect (choice, shows_all_that_fits(tab, outcome, height)) == (choice, true)
+      expect (choice, in_sight(tab, outcome, height) != :covered) == (choice, true)
     }
   }
 }
 
-// A landmark has to be in the part of the picture that shows, and anything else below it.
-fn expect_focus_in_sight(tab: BrowserTab) {
+// A landmark has to be in the part of the picture that shows, and anything else clear of it and the
+// bar.
+fn expect_focus_in_sight(tab: BrowserTab, height: Int) {
   wait(1s)
   if tab.count(css(":is(button, [role=button], .outcome):focus")) == 0 { return }
   (name, strip) = (tab.name_of(css(":focus")), tab.bounding_box(css(".picture")).height)
@@ -85,7 +85,7 @@ fn expect_focus_in_sight(tab: BrowserTab) {
     box = tab.bounding_box(css(".stop:focus .beacon"))
     expect (name, 0.0 < box.y + box.height / 2.0 < strip) == (name, true)
   } else {
-    expect (name, tab.bounding_box(css(":focus")).y >= strip) == (name, true)
+    expect (name, in_sight(tab, ":focus", height)) == (name, :whole)
   }
 }
 
@@ -97,7 +97,7 @@ test "on a phone, the picture hides nothing that's tabbed to" {
   find_the_letter(tab)
   for _ in 0..tab.count(css("button, [role=button]")) + 2 {
     tab.press("shift+tab")
-    expect_focus_in_sight(tab)
+    expect_focus_in_sight(tab, height)
   }
 }
 
@@ -110,7 +110,7 @@ test "on a phone, a button that's partly under the picture comes out when it's t
   tab.scroll_by(css("html"), 0.0, 22.0)
   tab.press("shift+tab")
   expect tab.is_focused("Start over")
-  expect_focus_in_sight(tab)
+  expect_focus_in_sight(tab, 568)
 }
 
 test "on a phone, a long phrase stays clear of the picture as it opens and closes" {
@@ -124,7 +124,7 @@ test "on a phone, a long phrase stays clear of the picture as it opens and close
     tab.focus(phrase)
     for _ in 0..2 {
       tab.press("enter")
-      expect_focus_in_sight(tab)
+      expect_focus_in_sight(tab, 568)
     }
   }
 }
@@ -138,7 +138,7 @@ test "on a phone, a choice stays clear of the picture as it rewrites the story" 
   for choice in Matter.neighbor.choices().reversed() {
     wait(1s)
     tab.press_in(choice.label, "enter")
-    expect_focus_in_sight(tab)
+    expect_focus_in_sight(tab, 568)
   }
 }
 
@@ -150,8 +150,8 @@ test "a choice keeps the focus, unless there's no room for it above its outcome"
   find_the_letter(tab)
   tab.press_in("Hold the ladder for her", "enter")
   wait(1s)
-  expect tab.is_focused(css(focused)) and is_in_sight(tab, focused, height)
-  expect is_in_sight(tab, ".outcome", height)
+  expect tab.is_focused(css(focused)) and in_sight(tab, focused, height) == :whole
+  expect in_sight(tab, ".outcome", height) == :whole
 }
 
 fn reach_the_second_ending(tab: BrowserTab) {
@@ -173,7 +173,7 @@ test "on a phone, the ending's buttons are clear of the bar as they're tabbed to
     for label in if key == "tab" { buttons } else { buttons.reversed() } {
       tab.press(key)
       wait(1s)
-      expect tab.is_focused(label) and is_in_sight(tab, ":focus", height)
+      expect tab.is_focused(label) and in_sight(tab, ":focus", height) == :whole
     }
 
     tab.press(key)
@@ -212,7 +212,7 @@ test "on any screen, each control that's tabbed to is clear of the bar and the p
       tab.press(key)
       wait(50ms)
       name = tab.name_of(css(":focus"))
-      expect (name, shows_all_that_fits(tab, ":focus", height)) == (name, true)
+      expect (name, in_sight(tab, ":focus", height) != :covered) == (name, true)
     }
   }
 }
@@ -227,7 +227,7 @@ test "a phrase that's opened or closed by the keyboard stays clear, even as the 
       tab.press(key)
       wait(1s)
       name = tab.name_of(css(".phrase:focus"))
-      expect (name, key, shows_all_that_fits(tab, ":focus", height)) == (name, key, true)
+      expect (name, key, in_sight(tab, ":focus", height) != :covered) == (name, key, true)
     }
   }
 }
@@ -243,7 +243,7 @@ test "the bar doesn't grow over the button that couldn't keep an evening" {
   for key in ["tab", "enter"] {
     tab.press(key)
     wait(1s)
-    expect tab.is_focused("Keep this evening") and is_in_sight(tab, ":focus", 568)
+    expect tab.is_focused("Keep this evening") and in_sight(tab, ":focus", 568) == :whole
   }
 }
 
@@ -255,7 +255,7 @@ test "coming back to the window doesn't scroll back to the control that has the 
   tab.scroll_by(css("html"), 0.0, 600.0)
   tab.fire_event(css(":focus"), "focusin")
   wait(1s)
-  expect not is_in_sight(tab, ":focus", 800)
+  expect in_sight(tab, ":focus", 800) != :whole
 }
 
 test "clicking about at random breaks nothing" {
