@@ -62,8 +62,8 @@ pub view VisitControls() {
   <footer class="controls">
     <div class="moves way-back">
       <p role="status">
-        if visit.is_called_kept { "This one is kept. " }
-        if visit.is_unsaved and visit.evening is some(evening) {
+        if visit.kind.remark == :kept { "This one is kept. " }
+        if visit.kind.remark == :unsaved and visit.evening is some(evening) {
           <span class="unsaved">
             "This one isn’t saved on this device. "
             if link.can_send(evening) { "Copy a link to keep it. " }

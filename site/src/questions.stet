@@ -1,9 +1,11 @@
-// The questions that come before a walk is ended, each of which says what will become of it.
+// The questions that come before a step that can't be undone. Those that end a walk say what will
+// become of it.
 import widgets/dialog
 import ./evening { Evening }
 import ./journal { Fate }
 import ./saved_journal
 import ./session
+import ./visit
 
 fn warning(fate: Fate) -> Text {
   match fate {
@@ -39,14 +41,28 @@ pub action confirm_walk_on(evening: Evening) {
         accept: "Replace my walk",
         decline: "Keep my walk",
       ) {
-    session.walk_on_from(evening)
+    visit.walk_on_from(evening)
   }
 }
 
-// Another tab's step can make a question untrue while it's open.
+// Another tab's step can make a question about the walk untrue while it's open.
 task withdraw {
   restart on saved_journal.fate
 
   confirm_start_over.stop()
   confirm_walk_on.stop()
+}
+
+pub action confirm_forget(evening: Evening) {
+  skip if running
+
+  if await dialog.confirm(
+    "Forget this evening?",
+    detail: "It will be gone from your list. A link to it will still open.",
+    accept: "Forget it",
+    decline: "Keep it",
+    is_destructive: true,
+  ) {
+    visit.forget(evening)
+  }
 }

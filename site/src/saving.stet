@@ -14,6 +14,13 @@ pub live unsaved = saved_journal.waiting.filter(entry => {
   entry is :evening(_) and not saved_shelf.value.entries.has(entry)
 })
 
+pub type Listing = unlisted | unsaved | kept
+
+pub fn listing_of(evening: Evening) -> Listing {
+  if @unsaved.any(entry => entry.holds(evening)) { return :unsaved }
+  if @listed.any(entry => entry.holds(evening)) { :kept } else { :unlisted }
+}
+
 // Each of the next four catches up with storage before anything else, and gives the evenings that
 // are waiting another try. Any other order that matters has a comment.
 

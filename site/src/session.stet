@@ -75,10 +75,6 @@ pub fn start_over() {
   Window.focus("sheet")
 }
 
-pub fn walk_on_from(evening: Evening) {
-  if saving.change_walk(journal => journal.walk_on_from(evening)) { visit.leave() }
-}
-
 // Another tab's step, or an evening, has taken the place of what was shown.
 pub fn interrupt() {
   fold.stop()

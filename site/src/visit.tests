@@ -1,7 +1,7 @@
 import test_tabs { BrowserTab, css, open_tab, wait }
 import ./helpers {
   Unmeasured, all_saved, click_all, expect_to_read_the_long_way, fold_up, go_the_long_way,
-  go_the_short_way, lane, listed, long_tally, long_way, open_evening, open_phrases,
+  go_the_short_way, lane, listed, long_tally, long_way, long_way_link, open_evening, open_phrases,
   save_behind_its_back, short_tally, short_way, start_over, status_line, story,
 }
 import ./sight { Layout }
@@ -19,6 +19,27 @@ test "a kept evening unfolds to the words that it had at home, and can't be chan
   open_evening(tab, long_way)
   expect tab.is_visible("An evening you kept") and not tab.is_visible("Start over")
   expect_to_read_the_long_way(tab, at_home)
+}
+
+test "an evening's heading, buttons and remark go by its address, and by whether it's saved" {
+  (sent, keep, forget) = ("An evening sent to you", "Keep this evening", "Forget this evening")
+  not_saved = "This one isn’t saved on this device. Copy a link to keep it."
+  (word, is_listed, is_full, heading, can_keep, remark) = each(
+    ("kept", true, false, "An evening you kept", false, "This one is kept."),
+    ("kept", true, true, "An unsaved evening", true, not_saved),
+    ("kept", false, false, sent, true, ""),
+    ("sent", true, false, sent, true, ""),
+    ("sent", true, true, sent, true, not_saved),
+    ("sent", false, false, sent, true, ""),
+  )
+
+  tab = open_tab(long_way_link)
+  tab.set_storage_full(is_full)
+  if is_listed { tab.click(keep) }
+  tab.click("Start a walk")
+  tab.visit(long_way_link.replace("sent", word))
+  expect tab.texts(css("h2")) == [heading] and status_line(tab) == remark
+  expect tab.is_visible(keep) == can_keep and tab.is_visible(forget) == is_listed
 }
 
 test "a choice that's pressed in an evening decides nothing on the walk that's yet to start" {
