@@ -12,8 +12,8 @@ import ./saving
 import ./session
 import ./shelf { Shelf }
 import ./sight { Layout, Measured }
-import ./visit
-import ./visit_views { Visit }
+import ./visit_views { RefusedLink, Visit }
+import ./walking
 
 with Layout = Measured {}
 
@@ -21,12 +21,12 @@ with Layout = Measured {}
 claim before Shelf.forget { dialog.confirm returned true }
 
 view Page() {
-  <div class="page" class.visiting={visit.is_on} on.focusin={sight.after_focus()}>
+  <div class="page" class.visiting={not session.is_walking} on.focusin={sight.after_focus()}>
     <main>
       <header>
         <h1>"The Long Way Home"</h1>
         if not saving.listed.is_empty() { <Evenings/> }
-        if not visit.is_on and not session.reading.seen.is_empty() and not session.is_ended {
+        if session.is_walking and walking.has_begun and not walking.is_ended {
           <button class="ghost small" on.click={questions.confirm_start_over()}>
             "Start over"
           </button>
@@ -34,18 +34,20 @@ view Page() {
       </header>
       <Losses/>
       <div class="sheet" id="sheet" tabindex="-1">
-        if visit.is_on {
-          <Visit/>
-        } else {
-          if session.is_ended { <Beginning/> }
-          <Story/>
-          if session.is_ended { <Ending/> }
+        match session.shown {
+          :walk => {
+            if walking.is_ended { <Beginning/> }
+            <Story is_ended={walking.is_ended}/>
+            if walking.is_ended { <Ending/> }
+          }
+          :evening(evening) => <Visit evening={evening}/>
+          :refused_link => <RefusedLink/>
         }
       </div>
-      if visit.is_on { <VisitControls/> } else { <Controls/> }
+      if session.is_walking { <Controls/> } else { <VisitControls/> }
     </main>
     <aside class="picture">
-      <Scene key={visit.is_on}/>
+      <Scene key={session.is_walking}/>
       if not session.reading.is_folded() { <Synopsis/> }
     </aside>
     <tooltips.Tooltips/>

@@ -3,11 +3,11 @@ import browser
 import icons { Icon }
 import ./link
 import ./matters { Matter }
-import ./saved_journal
 import ./session
 import ./story/hill { count_bends }
 import ./visit
 import ./walk { Walk }
+import ./walking
 
 var has_forced_colors = false
 
@@ -18,34 +18,34 @@ task watch_colors {
 }
 
 pub view Controls() {
-  live avoided = Matter.all.filter(matter => session.walk.is_avoiding(matter))
-  live next_stop = session.walk.position + 1
+  live avoided = Matter.all.filter(matter => walking.walk.is_avoiding(matter))
+  live next_stop = walking.walk.position + 1
 
   <footer class="controls">
-    <p role="status" class.bent={session.news is :hurried_past(_)}>{status()}</p>
+    <p role="status" class.bent={walking.news is :hurried_past(_)}>{status()}</p>
     <div class="bar">
       if not @avoided.is_empty() {
         <div class="avoided" role="group" aria-label="What you are avoiding">
           <span>"Avoiding"</span>
           for matter in @avoided {
-            <button aria-label="Face {matter.title}" on.click={session.face(matter)}>
+            <button aria-label="Face {matter.title}" on.click={session.take_step(:face(matter))}>
               {matter.title}
             </button>
           }
         </div>
       }
       <div class="moves" tabindex="-1">
-        if not session.walk.is_home() {
-          <button on.click={session.walk_to(@next_stop)}>
+        if not walking.walk.is_home() {
+          <button on.click={session.take_step(:walk_to(@next_stop))}>
             <Icon name={icons.footprints}/>
-            if session.walk.in_the_way(@next_stop).is_empty() { "Walk on" } else { "Hurry past" }
+            if walking.walk.in_the_way(@next_stop).is_empty() { "Walk on" } else { "Hurry past" }
           </button>
-          <button on.click={session.walk_to(session.walk.home())}>
+          <button on.click={session.take_step(:walk_to(walking.walk.home()))}>
             <Icon name={icons.house}/>
             if @avoided.is_empty() { "Go home" } else { "Hurry home" }
           </button>
-        } else if not session.is_ended {
-          <button class="fold-up" on.click={session.fold()}>
+        } else if not walking.is_ended {
+          <button class="fold-up" on.click={session.take_step(:fold)}>
             <Icon name={icons.fold_vertical}/>
             "Fold the story"
           </button>
@@ -57,8 +57,6 @@ pub view Controls() {
 
 // The way back is kept clear of where "Hurry home" will be, or a double click would bend the lane.
 pub view VisitControls() {
-  live has_walk = not saved_journal.reading.seen.is_empty()
-
   <footer class="controls">
     <div class="moves way-back">
       <p role="status">
@@ -69,11 +67,11 @@ pub view VisitControls() {
             if link.can_send(evening) { "Copy a link to keep it. " }
           </span>
         }
-        if @has_walk { "Your walk is as you left it." }
+        if walking.has_begun { "Your walk is as you left it." }
       </p>
       <button on.click={visit.leave()}>
         <Icon name={icons.footprints}/>
-        if @has_walk { "Back to my walk" } else { "Start a walk" }
+        if walking.has_begun { "Back to my walk" } else { "Start a walk" }
       </button>
     </div>
     if visit.evening is not none {
@@ -81,21 +79,23 @@ pub view VisitControls() {
         <button on.click={visit.unfold_all()}>
           <Icon name={icons.unfold_vertical}/>"Unfold it all"
         </button>
-        <button on.click={visit.fold()}><Icon name={icons.fold_vertical}/>"Fold the story"</button>
+        <button on.click={session.take_step(:fold)}>
+          <Icon name={icons.fold_vertical}/>"Fold the story"
+        </button>
       </div>
     }
   </footer>
 }
 
 fn status() -> Text {
-  match session.news {
+  match walking.news {
     :hurried_past(matters) =>
       "You hurried past {listed(matters)}, and the lane grew {count_bends(matters.size)}."
     :decided if @has_forced_colors => "That rewrote the story. What changed is marked."
     :decided => "That rewrote the story. What changed is marked in gold."
-    :nothing if session.reading.seen.is_empty() => "Choose any underlined words to linger on."
-    :nothing if session.is_ended => "It is all still in there. Open any phrase to see."
-    :nothing => "You are {whereabouts(session.walk)}."
+    :nothing if not walking.has_begun => "Choose any underlined words to linger on."
+    :nothing if walking.is_ended => "It is all still in there. Open any phrase to see."
+    :nothing => "You are {whereabouts(walking.walk)}."
   }
 }
 

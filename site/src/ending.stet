@@ -27,7 +27,7 @@ pub view Ending() {
     <div class="row actions">
       <button on.click={copy_sentence()}><Icon name={icons.clipboard}/>"Copy the sentence"</button>
       <CopyLink evening={tonight}/>
-      <button on.click={session.start_over()}>
+      <button on.click={session.take_step(:start_over)}>
         <Icon name={icons.rotate_ccw}/>
         "Walk it again"
       </button>

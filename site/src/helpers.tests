@@ -160,6 +160,7 @@ pub fn expect_to_read_the_long_way(tab: BrowserTab, at_home: Str) {
 
   tab.click("Unfold it all")
   expect tab.count(css(".fold")) == 8 and tab.count(css(".phrase")) == 8
+  expect tab.count(css(".story.evening .phrase.unread")) == 8
   expect story(tab) == at_home and at_home.contains("I walked on the verge.")
   for label in ["Ask about that morning", "Go to the mill bridge", "Go to bend 1"] {
     expect tab.is_disabled(label)

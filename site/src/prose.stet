@@ -4,14 +4,14 @@ import ./outline { Passage, crossroads }
 import ./session
 import ./sight { fold_id, outcome_id, passage_id }
 import ./telling { Piece }
-import ./visit
+import ./walking
 
-pub view Story() {
+pub view Story(is_ended: Bool = false, is_evening: Bool = false) {
   <article
     class="story"
-    class.ended={session.is_ended}
-    class.evening={visit.is_on}
-    class.folding={session.fold.running}
+    class.ended={is_ended}
+    class.evening={is_evening}
+    class.folding={walking.is_folding}
     aria-label="The story"
   >
     <Details passage={:topic(:tale)}/>
@@ -38,9 +38,7 @@ view Details(passage: Passage) {
     is_new = @changes.has(piece)
     match piece {
       :words(words) => <span class.rewritten={is_new}>{words}</span>
-      :phrase(inner, _, _) if visit.is_on and not session.reading.seen.has(inner) => <span>
-        {piece.text()}
-      </span>
+      :phrase(inner, _, _) if session.offer(inner) == :plain_words => <span>{piece.text()}</span>
       :phrase(inner, words, punctuation) => {
         // A phrase is scrolled to along with its details, or they could push it under the picture.
         <span class="passage" id={passage_id(inner)}>
@@ -57,7 +55,7 @@ view Details(passage: Passage) {
 view Phrase(passage: Passage, words: Str, is_new: Bool) {
   <span
     class="phrase"
-    class.unread={visit.is_on or not session.reading.seen.has(passage)}
+    class.unread={session.offer(passage) == :unread}
     role="button"
     tabindex="0"
     aria-expanded={session.reading.opened.has(passage)}
@@ -106,8 +104,8 @@ view Choices(matter: Matter) {
     for choice in matter.choices() {
       <button
         aria-pressed={@chosen == choice}
-        aria-disabled={visit.is_on}
-        on.click={session.choose(choice)}
+        aria-disabled={not session.is_walking}
+        on.click={session.take_step(:choose(choice))}
       >
         {choice.label}
       </button>
@@ -125,7 +123,7 @@ fn piece_key(index: Int, piece: Piece) -> Text {
 
 // The pieces of a passage that the last decision, or the last hurry, has changed.
 fn rewritten(passage: Passage) -> List<Piece> {
-  earlier = session.earlier else return []
+  earlier = walking.earlier else return []
   if not passage.exists(earlier) { return [] }
   before = Set.of(telling.details(passage, earlier))
   telling.details(passage, session.walk).filter(piece => not before.has(piece))
@@ -133,7 +131,7 @@ fn rewritten(passage: Passage) -> List<Piece> {
 
 // The same for its outcome. That of the decision itself is all new, and needs no pointing out.
 fn rewritten_outcome(passage: Passage) -> List<Text> {
-  earlier = session.earlier else return []
+  earlier = walking.earlier else return []
   is_just_decided = Matter.all.any(matter => {
     crossroads(matter, session.walk) == passage
       and earlier.decisions.get(matter) != session.walk.decisions.get(matter)

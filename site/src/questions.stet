@@ -6,6 +6,7 @@ import ./journal { Fate }
 import ./saved_journal
 import ./session
 import ./visit
+import ./walking
 
 fn warning(fate: Fate) -> Text {
   match fate {
@@ -27,14 +28,14 @@ pub action confirm_start_over() {
     accept: "Go back",
     decline: "Keep walking",
   ) {
-    session.start_over()
+    session.take_step(:start_over)
   }
 }
 
 pub action confirm_walk_on(evening: Evening) {
   skip if running
 
-  if saved_journal.reading.seen.is_empty()
+  if not walking.has_begun
       or await dialog.confirm(
         "Walk on from this evening?",
         detail: warning(saved_journal.fate),

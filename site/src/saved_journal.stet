@@ -1,11 +1,11 @@
 // The journal in the browser's storage, and its rescue if that's spoiled.
 import storage
 import ./journal { Journal, Loss, rescue }
-import ./session
+import ./walking
 
 const storage_key = "the-long-way-home"
 
-live slot = storage.slot(storage_key, Journal(), on.outside_change: session.interrupt())
+live slot = storage.slot(storage_key, Journal(), on.outside_change: walking.interrupt())
 
 pub live reading = @slot.value.reading
 pub live fate = @slot.value.fate()

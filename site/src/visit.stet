@@ -5,7 +5,9 @@ import ./link { Source }
 import ./outline { Passage }
 import ./reading { Reading }
 import ./saving { Listing }
+import ./session { Step }
 import ./sight
+import ./walking
 
 pub type Remark = kept | unsaved
 
@@ -47,10 +49,14 @@ var unfolded = Set<Passage>()
 
 pub live reading = @evening?.reading.with_open(@unfolded) else Reading()
 
-task begin_folded {
+task begin {
+  run while @is_on
   restart on @evening
 
   fold()
+  walking.interrupt()
+  Window.focus("sheet")
+  sight.after_visit_begins()
 }
 
 // One evening takes another's place in the history, so that Back always leads to the walk.
@@ -67,13 +73,19 @@ pub fn leave() {
   if router.arrival == :pushed { router.return_to("/") } else { router.replace("/") }
 }
 
-pub fn toggle(passage: Passage) {
-  if not @unfolded.swap_remove(passage) { @unfolded.add(passage) }
+// An evening only unfolds and folds.
+pub fn take_step(step: Step) {
+  match step {
+    :open(passage) => @unfolded.add(passage)
+    :close(passage) => @unfolded.swap_remove(passage)
+    :fold => fold()
+    :choose(_) | :walk_to(_) | :face(_) | :start_over => {}
+  }
 }
 
 pub fn unfold_all() { @unfolded = @reading.seen }
 
-pub fn fold() { @unfolded = Set() }
+fn fold() { @unfolded = Set() }
 
 // Reading saves nothing. Only these last three do.
 

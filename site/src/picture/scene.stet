@@ -2,7 +2,6 @@
 import ../controls { whereabouts }
 import ../session
 import ../story/hill { count_bends }
-import ../visit
 import ./buildings { House }
 import ./figures { Dog, Walker }
 import ./land { Fields, Hills, Road, Sky, Woods }
@@ -38,7 +37,7 @@ task catch_up {
 
 // An evening has a lane of its own, so nobody walks from one to the other.
 task change_lanes {
-  restart on visit.is_on, visit.evening
+  restart on session.shown
 
   @shown_position = @position
   @shown_bends = @bends

@@ -1,7 +1,6 @@
 // What stands at each stop on the hill, and the stops as things to click.
 import ../matters { Matter, village_stops }
 import ../session
-import ../visit
 import ./figures { Dog }
 import ./lane { Lane, Point }
 import ./props { Arch, BeanPoles, Gate, PearTree, Signal, Stile }
@@ -11,6 +10,7 @@ pub var focused_y = 0.0
 
 // A stop is a shortcut to its passage, and glows while something is waiting there.
 pub view Stop(stop: Int, name: Str, at: Point, children: view(), size: F64 = 1.0) {
+  live is_enabled = session.is_walking
   live is_waiting = Matter.all.any(matter => {
     session.walk.is_avoiding(matter) and session.walk.stop_of(matter) == stop
   })
@@ -19,14 +19,14 @@ pub view Stop(stop: Int, name: Str, at: Point, children: view(), size: F64 = 1.0
     class="stop"
     class.waiting={@is_waiting}
     role="button"
-    tabindex={if visit.is_on { -1 } else { 0 }}
-    aria-disabled={visit.is_on}
+    tabindex={if @is_enabled { 0 } else { -1 }}
+    aria-disabled={not @is_enabled}
     aria-label="Go to {name}"
-    data-tip={if not visit.is_on { "Go to {name}" }}
+    data-tip={if @is_enabled { "Go to {name}" }}
     on.focus={@focused_y = at.y}
-    on.click={session.walk_to(stop)}
-    on.keydown.enter={session.walk_to(stop)}
-    on.keydown.space.prevent={session.walk_to(stop)}
+    on.click={session.take_step(:walk_to(stop))}
+    on.keydown.enter={session.take_step(:walk_to(stop))}
+    on.keydown.space.prevent={session.take_step(:walk_to(stop))}
   >
     <g transform={at.place()}>
       <circle class="beacon" cy="-24" r="74" fill="url(#glow)"/>
