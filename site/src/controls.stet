@@ -1,12 +1,12 @@
 // The bar beneath the story, which says where things stand and moves the walker on.
 import browser
 import icons { Icon }
+import ./landmarks { whereabouts }
 import ./link
 import ./matters { Matter }
 import ./session
 import ./story/hill { count_bends }
 import ./visit
-import ./walk { Walk }
 import ./walking
 
 var has_forced_colors = false
@@ -97,15 +97,6 @@ fn status() -> Text {
     :nothing if walking.is_ended => "It is all still in there. Open any phrase to see."
     :nothing => "You are {whereabouts(walking.walk)}."
   }
-}
-
-pub fn whereabouts(walk: Walk) -> Text {
-  if walk.is_home() { return "home" }
-  village = [
-    "at the bus stop", "at the green gate", "on the mill bridge", "by the allotments",
-    "at the stile",
-  ]
-  village.get(walk.position) else "at bend {walk.position - village.size + 1} of {walk.bends.size}"
 }
 
 fn listed(matters: [Matter]) -> Text {

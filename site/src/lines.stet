@@ -1,6 +1,7 @@
 // The story is written as lines, each of which lists the facts that it takes to be so. A line is
 // only told where its facts hold, which is what keeps summaries and details in agreement.
-import ./matters { Choice, Matter, village_stops }
+import ./landmarks { village_stops }
+import ./matters { Choice, Matter }
 import ./walk { Known, Walk }
 
 pub type Fact =

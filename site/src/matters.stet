@@ -1,9 +1,6 @@
 // The things that the walker could avoid, and what can be done about each.
 
-// Stops are numbered along the lane. The village has five, which never move. Each bend is one more
-// stop after those, and home is always the last.
-pub const village_stops = 5
-
+// A matter's place is the number of its landmark's stop, by which a saved walk is checked.
 pub table Matter | place: Int | title: Str {
   neighbor       | 1          | "Mrs. Okoro"
   dog            | 2          | "the dog"

@@ -1,38 +1,39 @@
 // Which passage lies inside which, and where on the lane each one happens.
-import ./matters { Matter, village_stops }
+import ./landmarks { Landmark, village_stops }
+import ./matters { Matter }
 import ./walk { Walk }
 
 // The hill is all of the bends together.
-pub type Setting = bus_stop | gate | bridge | allotments | stile | village | hill | home
+pub type Setting = at(Landmark) | village | hill | home
 
 pub table Topic | parent: Topic? | setting: Setting {
   tale          | none           | :home
 
-  bus           | :tale          | :bus_stop
-  driver        | :bus           | :bus_stop
-  shelter       | :bus           | :bus_stop
-  nest          | :shelter       | :bus_stop
-  bag           | :bus           | :bus_stop
+  bus           | :tale          | :at(:bus_stop)
+  driver        | :bus           | :at(:bus_stop)
+  shelter       | :bus           | :at(:bus_stop)
+  nest          | :shelter       | :at(:bus_stop)
+  bag           | :bus           | :at(:bus_stop)
 
   lane          | :tale          | :village
-  gate          | :lane          | :gate
-  hinge         | :gate          | :gate
-  neighbor      | :gate          | :gate
-  letter        | :neighbor      | :gate
-  bridge        | :lane          | :bridge
-  river         | :bridge        | :bridge
-  heron         | :river         | :bridge
-  dog           | :bridge        | :bridge
-  vigil         | :dog           | :bridge
-  allotments    | :lane          | :allotments
-  scarecrow     | :allotments    | :allotments
-  plot          | :allotments    | :allotments
-  card          | :plot          | :allotments
+  gate          | :lane          | :at(:gate)
+  hinge         | :gate          | :at(:gate)
+  neighbor      | :gate          | :at(:gate)
+  letter        | :neighbor      | :at(:gate)
+  bridge        | :lane          | :at(:bridge)
+  river         | :bridge        | :at(:bridge)
+  heron         | :river         | :at(:bridge)
+  dog           | :bridge        | :at(:bridge)
+  vigil         | :dog           | :at(:bridge)
+  allotments    | :lane          | :at(:allotments)
+  scarecrow     | :allotments    | :at(:allotments)
+  plot          | :allotments    | :at(:allotments)
+  card          | :plot          | :at(:allotments)
 
-  stile         | :tale          | :stile
-  valley        | :stile         | :stile
-  quarrel       | :stile         | :stile
-  phone         | :stile         | :stile
+  stile         | :tale          | :at(:stile)
+  valley        | :stile         | :at(:stile)
+  quarrel       | :stile         | :at(:stile)
+  phone         | :stile         | :at(:stile)
 
   hill          | :tale          | :hill
 
@@ -84,11 +85,8 @@ pub fn Passage.last_stop(self, walk: Walk) -> Int {
   match self {
     :bend(number) => village_stops + number
     :topic(topic) => match topic.setting {
-      :bus_stop => 0
-      :gate => 1
-      :bridge => 2
-      :allotments | :village => 3
-      :stile => 4
+      :at(landmark) => landmark.stop()
+      :village => Landmark.allotments.stop()
       :hill => walk.home() - 1
       :home => walk.home()
     }
@@ -98,7 +96,7 @@ pub fn Passage.last_stop(self, walk: Walk) -> Int {
 pub fn Passage.first_stop(self, walk: Walk) -> Int {
   match self {
     :topic(:tale) => 0
-    :topic(:lane) => 1
+    :topic(:lane) => Landmark.gate.stop()
     :topic(:hill) => village_stops
     else => @last_stop(walk)
   }
@@ -142,12 +140,6 @@ pub fn passage_at(stop: Int, walk: Walk) -> Passage {
   require 0 <= stop <= walk.home()
   claim result.exists(walk) and result.first_stop(walk) == stop
 
-  match stop {
-    0 => :topic(:bus)
-    1 => :topic(:gate)
-    2 => :topic(:bridge)
-    3 => :topic(:allotments)
-    4 => :topic(:stile)
-    else => if stop == walk.home() { :topic(:home) } else { :bend(stop - village_stops) }
-  }
+  if stop < village_stops { return :topic(Landmark.all[stop].topic) }
+  if stop == walk.home() { :topic(:home) } else { :bend(stop - village_stops) }
 }

@@ -1,6 +1,7 @@
 // What has happened on the walk: what was noticed, what was decided, and how the lane has grown.
 import json { Json }
-import ./matters { Choice, Matter, village_stops }
+import ./landmarks { village_stops }
+import ./matters { Choice, Matter }
 
 // How a matter stood when the story had got as far as some stop.
 pub type Standing = untouched | put_off | settled(Choice)

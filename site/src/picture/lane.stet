@@ -1,6 +1,6 @@
 // The shape of the lane, in a picture that's 640 by 860. It starts in the foreground and climbs
 // away from the viewer. Counts of bends and positions are fractions while they're being animated.
-import ../matters { village_stops }
+import ../landmarks { village_stops }
 
 pub const width = 640.0
 pub const height = 860.0
@@ -104,6 +104,8 @@ fn spline(before: F64, from: F64, to: F64, after: F64, part: F64) -> F64 {
   rest * rest * (from * (1.0 + 2.0 * part) + leaving * part)
     + part * part * (to * (1.0 + 2.0 * rest) - arriving * rest)
 }
+
+pub fn Point.moved(self, right: F64, down: F64) -> Point { Point { x: @x + right, y: @y + down } }
 
 fn Point.toward(self, other: Point, part: F64) -> Point {
   Point { x: @x + (other.x - @x) * part, y: @y + (other.y - @y) * part }

@@ -1,13 +1,13 @@
 // The picture of the lane, which follows the walk a little way behind.
-import ../controls { whereabouts }
+import ../landmarks { whereabouts }
 import ../session
 import ../story/hill { count_bends }
 import ./buildings { House }
 import ./figures { Dog, Walker }
 import ./land { Fields, Hills, Road, Sky, Woods }
-import ./lane { Lane, Point, height, width }
+import ./lane { Lane, height, width }
 import ./stops { Bends, Stop }
-import ./village { Allotments, BusStop, GreenGate, HillFoot, LeavingBus, MillBridge, did }
+import ./village { Village, did }
 
 var shown_position = F64(session.walk.position)
 var shown_bends = F64(session.walk.bends.size)
@@ -84,14 +84,7 @@ view Landmarks() {
     </g>
   </Stop>
   <Bends lane={@shown_lane} grown={@shown_bends}/>
-  <Stop stop={4} name="the stile" at={Point { x: 384.0, y: 466.0 }}><HillFoot/></Stop>
-  <Stop stop={3} name="the allotments" at={Point { x: 228.0, y: 528.0 }}><Allotments/></Stop>
-  <Stop stop={2} name="the mill bridge" at={Point { x: 224.0, y: 636.0 }}>
-    <MillBridge is_dog_following={@is_dog_following}/>
-  </Stop>
-  <Stop stop={1} name="the green gate" at={Point { x: 478.0, y: 712.0 }}><GreenGate/></Stop>
-  <Stop stop={0} name="the bus stop" at={Point { x: 76.0, y: 804.0 }}><BusStop/></Stop>
-  <LeavingBus/>
+  <Village is_dog_following={@is_dog_following}/>
 }
 
 view Party() {

@@ -120,6 +120,21 @@ test "each bend shows what it brought round, and only the stops where something 
   expect tab.count(css(".echo")) == 2
 }
 
+test "each of the village's landmarks has its glow, and takes the walker there" {
+  tab = open_tab("/")
+  for (name, glow, place) in [
+    ("the stile", "384.0 466.0", "at the stile"),
+    ("the allotments", "228.0 528.0", "by the allotments"),
+    ("the mill bridge", "224.0 636.0", "on the mill bridge"),
+    ("the green gate", "478.0 712.0", "at the green gate"),
+    ("the bus stop", "76.0 804.0", "at the bus stop"),
+  ] {
+    expect spot(tab, "[aria-label='Go to {name}'] > :has(.beacon)") == glow
+    tab.click("Go to {name}")
+    expect status_line(tab) == "You are {place}."
+  }
+}
+
 test "with reduced motion, the walker and the lane are in place at once" {
   set_time_limit(2m)
   tab = open_tab("/")

@@ -1,5 +1,6 @@
 // What stands at each stop on the hill, and the stops as things to click.
-import ../matters { Matter, village_stops }
+import ../landmarks { village_stops }
+import ../matters { Matter }
 import ../session
 import ./figures { Dog }
 import ./lane { Lane, Point }

@@ -1,6 +1,7 @@
 // The first rule: a summary never contradicts the details beneath it.
+import ../landmarks { village_stops }
 import ../lines { Fact, Line, holds }
-import ../matters { Matter, village_stops }
+import ../matters { Matter }
 import ../outline { Passage, a_passage_ends_within_its_parent }
 import ../story/scripts { may_tell }
 import ../telling { told }
@@ -79,7 +80,7 @@ pub spec fn is_within(inner: Passage, outer: Passage, depth: Size) -> Bool {
 spec fn spans(outer: Passage, inner: Passage) -> Bool {
   match (outer, inner) {
     (:topic(:tale), _) => true
-    (:topic(:lane), :topic(topic)) => topic.setting is :gate | :bridge
+    (:topic(:lane), :topic(topic)) => topic.setting is :at(:gate) | :at(:bridge)
     (:topic(:hill), :bend(_)) => true
     else => false
   }

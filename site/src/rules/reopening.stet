@@ -1,6 +1,7 @@
 // The second rule: closing and reopening a passage restores the same text, unless an earlier
 // decision has changed it.
-import ../matters { Matter, village_stops }
+import ../landmarks { village_stops }
+import ../matters { Matter }
 import ../outline { Passage }
 import ../reading { Reading }
 import ../telling { outcome, summary, told }

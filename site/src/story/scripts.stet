@@ -63,8 +63,8 @@ fn topic_script(topic: Topic, bends: [Matter]) -> Script {
 pub spec fn may_tell(passage: Passage, fact: Fact) -> Bool {
   :topic(topic) = passage else return fact is :did(_) | :put_off(_)
   match topic.setting {
-    :gate => is_about_nothing_beyond(fact, :neighbor)
-    :bridge => is_about_nothing_beyond(fact, :dog)
+    :at(:gate) => is_about_nothing_beyond(fact, :neighbor)
+    :at(:bridge) => is_about_nothing_beyond(fact, :dog)
     :hill => fact is :did(_)
     else => topic != :tale  // The tale's own words only join its phrases together.
   }
