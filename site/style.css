@@ -88,6 +88,12 @@ body {
   border-color: var(--rust);
 }
 
+.tally {
+  color: var(--faint-ink);
+  font-size: 1rem;
+  font-style: italic;
+}
+
 main > header {
   display: flex;
   align-items: center;

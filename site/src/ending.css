@@ -24,11 +24,8 @@ h2 {
   padding-bottom: 2rem;
 }
 
-.tally {
+.ending > p {
   margin: -1rem 0 1.4rem;
-  color: var(--faint-ink);
-  font-size: 1rem;
-  font-style: italic;
 }
 
 .ending h2 {

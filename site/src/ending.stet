@@ -1,10 +1,9 @@
 // What's shown around the sentence once the story has been folded at home.
 import icons { Icon }
-import widgets/toasts
 import ./evening { Evening }
 import ./evening_list { EveningList }
 import ./saving
-import ./sending { CopyLink }
+import ./sending { CopyLink, CopySentence }
 import ./session
 import ./telling { sentence }
 import ./visit
@@ -25,7 +24,7 @@ pub view Ending() {
   <section class="ending">
     <p class="tally">{tonight.tally()}</p>
     <div class="row actions">
-      <button on.click={copy_sentence()}><Icon name={icons.clipboard}/>"Copy the sentence"</button>
+      <CopySentence evening={tonight}/>
       <CopyLink evening={tonight}/>
       <button on.click={session.take_step(:start_over)}>
         <Icon name={icons.rotate_ccw}/>
@@ -37,14 +36,4 @@ pub view Ending() {
       <EveningList entries={others} on.open={visit.open(value)}/>
     }
   </section>
-}
-
-action copy_sentence() {
-  skip if running
-
-  if await Clipboard.write(sentence(session.walk)) {
-    toasts.show("The sentence is copied.")
-  } else {
-    toasts.show("This browser wouldn’t copy it.", kind: :error)
-  }
 }

@@ -12,11 +12,8 @@ h2 {
   text-transform: uppercase;
 }
 
-.tally {
+hgroup p {
   margin: 0.2rem 0 0;
-  color: var(--faint-ink);
-  font-size: 1rem;
-  font-style: italic;
 }
 
 .actions {
