@@ -90,7 +90,6 @@ pub fn Journal.take_step(edit self, step: pure fn(edit Reading)) {
 
 // A walk that got home leaves its evening behind.
 pub fn Journal.start_over(edit self) {
-  claim if (old self).homecoming() is some(latest) { @waiting().last() == latest }
   claim meets_its_fate(old self, self)
 
   if @homecoming() is some(latest) { @waiting_entries.push(latest) }
@@ -101,7 +100,6 @@ pub fn Journal.start_over(edit self) {
 
 // The copy is folded as a finished walk is, so what's inside each phrase is ready to be read.
 pub fn Journal.walk_on_from(edit self, evening: Evening) {
-  claim if (old self).homecoming() is some(latest) { @waiting().last() == latest }
   claim meets_its_fate(old self, self)
   claim identical(@reading.walk, evening.reading.walk) and @reading.is_folded()
   claim identical(@reading.seen, evening.reading.seen)

@@ -62,7 +62,7 @@ fn memory_of(reading: Reading) -> Memory {
   }
 }
 
-test "each walk that ever got home leaves the last sentence that it had there" (steps: Steps) {
+test "each walk that ever got home leaves the last evening that it had there" (steps: Steps) {
   var journal = Journal(), shelf = Shelf(), expected = List<Memory>()
   var last_at_home: Memory? = none
   for step in steps + [none] {

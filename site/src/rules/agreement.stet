@@ -49,26 +49,6 @@ spec fn suiting(first: Fact, second: Fact, matter: Matter) -> Standing {
   if first == :on_course or second == :on_course { :untouched } else { :put_off }
 }
 
-// What has happened stays so, however much further the story goes.
-pub proof fn nothing_is_denied_later(walk: Walk, earlier: Int, later: Int) {
-  require earlier <= later
-  claim every summary: Fact {
-    every detail: Fact {
-      if holds(summary, walk.known_at(later)) and holds(detail, walk.known_at(earlier)) {
-        if detail is :did(_) or (summary is :untouched(_) and detail is :put_off(_)) {
-          not denies(summary, detail)
-        }
-      }
-    }
-  }
-}
-
-// Only a bend can change how a matter stands once its own place has been told.
-pub proof fn the_village_agrees(walk: Walk, matter: Matter, earlier: Int, later: Int) {
-  require matter.place <= earlier <= later < village_stops
-  claim walk.standing(matter, earlier) == walk.standing(matter, later)
-}
-
 // Whether `inner` is `outer`, or lies somewhere beneath it.
 pub spec fn is_within(inner: Passage, outer: Passage, depth: Size) -> Bool {
   if inner == outer { return true }
@@ -149,4 +129,28 @@ proof fn facts_agree(outer: Passage, inner: Passage, walk: Walk) {
       }
     }
   }
+}
+
+// The main proof only compares a passage with those beneath it. These last two hold between any
+// stops, so they add something about passages that follow one another. No other proof needs them.
+
+// No later line denies a decision that has been told, or calls a matter untouched once it has been
+// put off.
+pub proof fn nothing_is_denied_later(walk: Walk, earlier: Int, later: Int) {
+  require earlier <= later
+  claim every summary: Fact {
+    every detail: Fact {
+      if holds(summary, walk.known_at(later)) and holds(detail, walk.known_at(earlier)) {
+        if detail is :did(_) or (summary is :untouched(_) and detail is :put_off(_)) {
+          not denies(summary, detail)
+        }
+      }
+    }
+  }
+}
+
+// From a matter's own place on, the whole village tells it the same way. Only a bend changes that.
+pub proof fn the_village_agrees(walk: Walk, matter: Matter, earlier: Int, later: Int) {
+  require matter.place <= earlier <= later < village_stops
+  claim walk.standing(matter, earlier) == walk.standing(matter, later)
 }
