@@ -6,7 +6,7 @@ import ./helpers {
 }
 import ./evening { Evening }
 import ./journal { Journal }
-import ./samples { Move, few_moves, make_move }
+import ./samples { few_moves, make_move }
 import ./sight { Layout }
 
 with test_tabs, Layout = Unmeasured {}
@@ -78,11 +78,11 @@ test "a yes ends nothing in a tab that hasn't heard that the walk has been home 
   expect question(stale) == home_before
 }
 
-// The walk after these moves, and its evening when it was last at home.
-fn journal_after(moves: [Move]) -> (Journal, Evening?) {
+// A short walk, and its evening when it was last at home.
+fn draw_walk(seed: Int) -> (Journal, Evening?) {
   var journal = Journal()
   var last_at_home: Evening? = none
-  for move in moves {
+  for move in few_moves(seed) {
     journal.take_step(reading => make_move(edit reading, move))
     if Evening.of(journal.reading) is some(evening) { last_at_home = evening }
   }
@@ -98,7 +98,7 @@ test "whatever either question says will become of a walk is what becomes of it"
   tab = open_tab(address)
   var said = Set<Text>()
   for seed in 0..40 {
-    (journal, last_at_home) = journal_after(few_moves(seed))
+    (journal, last_at_home) = draw_walk(seed)
     if journal.reading.seen.is_empty() { continue }
     store_walk(tab, json.encode(journal))
     store_shelf(tab, none)
